@@ -1,0 +1,3 @@
+# quantities
+
+A Stet package that multiplies and totals exact quantities through a graph of shared parts.
