@@ -1,0 +1,105 @@
+// Exact amounts. They're fractions because a third of a cup has no decimal form, and they have no
+// upper limit because quantities multiply at every level of a bill.
+
+import big { Nat }
+import ./fraction { Fraction, whole }
+
+pub type Count = Int where it >= 0
+pub type Divisor = Int where it >= 1
+
+// It's kept in lowest terms, so == compares values.
+pub type Quantity { pub readonly numerator: Nat, pub readonly denominator: Nat }
+  where not denominator.is_zero()
+
+pub Quantity is Equal
+
+// The quantity as a fraction, for use in claims.
+pub spec fn Quantity.value(self) -> Fraction {
+  claim result.top >= 0 and result.bottom > 0
+
+  Fraction { top: @numerator.value(), bottom: @denominator.value() }
+}
+
+// Quantity(3) is three, and Quantity(1, 3) is a third.
+pub fn Quantity.new(numerator: Count, denominator: Divisor = 1) -> Quantity {
+  claim result.value().equals(Fraction { top: numerator, bottom: denominator })
+
+  reduced(Nat.from_u64(u64(numerator)), Nat.from_u64(u64(denominator)))
+}
+
+// Like `new`, for numbers of any size. Returns none if the denominator is zero.
+pub fn Quantity.from_big(numerator: Nat, denominator: Nat) -> Quantity? {
+  spec given = Fraction { top: numerator.value(), bottom: denominator.value() }
+
+  claim if result is some(made) { made.value().equals(given) }
+  claim (result is none) == (given.bottom == 0)
+
+  if denominator.is_zero() { none } else { reduced(numerator, denominator) }
+}
+
+pub fn Quantity.is_zero(self) -> Bool {
+  claim result == (@value().top == 0)
+
+  @numerator.is_zero()
+}
+
+// Returns -1, 0 or 1 if this is less than, equal to or more than the other.
+pub fn Quantity.compare(self, other: Quantity) -> Int {
+  claim (result == -1) == @value().is_below(other.value())
+  claim (result == 0) == @value().equals(other.value())
+  claim (result == 1) == other.value().is_below(@value())
+
+  @numerator.mul(other.denominator).compare(other.numerator.mul(@denominator))
+}
+
+pub fn Quantity.add(self, other: Quantity) -> Quantity {
+  claim result.value().equals(@value().plus(other.value()))
+
+  numerator = @numerator.mul(other.denominator).add(other.numerator.mul(@denominator))
+  reduced(numerator, @denominator.mul(other.denominator))
+}
+
+// Returns none if the other is larger.
+pub fn Quantity.checked_sub(self, other: Quantity) -> Quantity? {
+  claim if result is some(rest) { rest.value().equals(@value().minus(other.value())) }
+  claim (result is none) == @value().is_below(other.value())
+
+  numerator = try @numerator.mul(other.denominator).checked_sub(other.numerator.mul(@denominator))
+  reduced(numerator, @denominator.mul(other.denominator))
+}
+
+pub fn Quantity.mul(self, other: Quantity) -> Quantity {
+  claim result.value().equals(@value().times(other.value()))
+
+  reduced(@numerator.mul(other.numerator), @denominator.mul(other.denominator))
+}
+
+// Returns none if the divisor is zero.
+pub fn Quantity.checked_div(self, divisor: Quantity) -> Quantity? {
+  claim if result is some(share) { share.value().times(divisor.value()).equals(@value()) }
+  claim (result is none) == divisor.is_zero()
+
+  Quantity.from_big(@numerator.mul(divisor.denominator), @denominator.mul(divisor.numerator))
+}
+
+// Puts a fraction in lowest terms.
+fn reduced(take numerator: Nat, take denominator: Nat) -> Quantity {
+  proved require denominator.value() > 0
+
+  claim result.value()
+    .equals(Fraction { top: (old numerator).value(), bottom: (old denominator).value() })
+
+  // Most quantities are whole, and this spares them the gcd.
+  if denominator.to_u64() == 1 { return Quantity { numerator, denominator } }
+  common = numerator.gcd(denominator)
+  Quantity { numerator: cancel(numerator, common), denominator: cancel(denominator, common) }
+}
+
+// The library's gcd isn't proved, so this checks that it leaves no remainder.
+fn cancel(number: Nat, factor: Nat) -> Nat {
+  claim result.value() * factor.value() == number.value() and factor.value() > 0
+
+  division = number.div_rem(factor) else panic("the gcd of a fraction isn't zero")
+  if not division.remainder.is_zero() { panic("a gcd divides both of its numbers") }
+  division.quotient
+}
