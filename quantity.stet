@@ -1,7 +1,10 @@
 // Exact amounts. They're fractions because a third of a cup has no decimal form, and they have no
 // upper limit because quantities multiply at every level of a bill.
 
+part quantity_text
+
 import big { Nat }
+import system
 import ./fraction { Fraction, whole }
 
 pub type Count = Int where it >= 0
@@ -41,6 +44,13 @@ pub fn Quantity.is_zero(self) -> Bool {
   claim result == (@value().top == 0)
 
   @numerator.is_zero()
+}
+
+pub fn Quantity.is_whole(self) -> Bool { @denominator.to_u64() == 1 }
+
+// Returns none if the quantity isn't whole, or is too large for an Int.
+pub fn Quantity.to_int(self) -> Int? {
+  if @is_whole() { Int.of(try @numerator.to_u64()) } else { none }
 }
 
 // Returns -1, 0 or 1 if this is less than, equal to or more than the other.

@@ -1,3 +1,5 @@
+import json
+
 type Top = Int where 0 <= it <= 1_000
 type Bottom = Int where 1 <= it <= 1_000
 
@@ -33,3 +35,63 @@ test "a product can outgrow an Int" {
 expect Quantity(1, 3).checked_sub(Quantity(1, 2)) is none
 expect Quantity(1).checked_div(Quantity(0)) is none
 expect Quantity.from_big(Nat.from_u64(1), Nat.zero()) is none
+
+expect Quantity(12, 4).to_int() == 3
+expect Quantity(1, 2).to_int() is none
+expect Quantity(Int.max_value()).add(Quantity(1)).to_int() is none
+
+test "a quantity prints as a decimal if it has one, and otherwise as a fraction" {
+  expect "{Quantity(0)} {Quantity(100)} {Quantity(19, 8)} {Quantity(201, 2)}" == "0 100 2.375 100.5"
+  expect "{Quantity(1, 1024)} {Quantity(1, 625)}" == "0.0009765625 0.0016"
+  expect "{Quantity(1, 3)} {Quantity(70, 60)}" == "1/3 7/6"
+}
+
+test "whole numbers, decimals and fractions are read" {
+  expect Quantity.read("012") == Quantity(12) and Quantity.read("12.") == Quantity(12)
+  expect Quantity.read("0.250") == Quantity(1, 4) and Quantity.read(".25") == Quantity(1, 4)
+  expect Quantity.read("2/6") == Quantity(1, 3)
+}
+
+test "other text is refused" {
+  text = each(
+    "",
+    ".",
+    "-1",
+    "+1",
+    " 1",
+    "1,5",
+    "1e3",
+    "1.2.3",
+    "1/0",
+    "1/",
+    "/2",
+    "1/2/3",
+    "1 1/2",
+    "0.5/2",
+  )
+  expect Quantity.read(text) is none
+}
+
+test "a quantity reads back from its text" (top: Count, bottom: Divisor) {
+  made = Quantity(top, bottom)
+  expect Quantity.read("{made}") == made
+}
+
+test "a quantity of thousands of digits reads back" {
+  digits = "7".repeat(6_000) + ".5"
+  expect Quantity.read(digits) is some(huge) and "{huge}" == digits
+}
+
+test "JSON holds a quantity as its text" {
+  expect json.encode(Quantity(1, 3)) == `"1/3"`
+  expect json.decode<Quantity>(`"0.5"`) == Quantity(1, 2)
+  expect json.decode<Quantity>("0.1") == Quantity(1, 10)
+}
+
+test "to_fixed rounds as it's told" {
+  expect Quantity(2, 3).to_fixed(2, :half_up) == "0.67"
+  expect Quantity(2, 3).to_fixed(2, :down) == "0.66"
+  expect Quantity(1, 1000).to_fixed(2, :up) == "0.01"
+  expect Quantity(5, 2).to_fixed(0, :half_even) == "2"
+  expect Quantity(12).to_fixed(1, :down) == "12.0"
+}

@@ -1,0 +1,47 @@
+// Reads and writes quantities as text.
+
+part of quantity
+
+pub Quantity is Shown, FromText {
+  is_number = true  // JSON may give it as a number, too.
+  misfit = "must be a quantity, such as 12, 0.25 or 1/3"
+
+  // Writes the exact value: as a decimal if it has one, and otherwise as a fraction.
+  fn text(self) -> Text {
+    if @is_whole() { return @numerator.decimal() }
+
+    // A decimal's denominator has only twos and fives in it, and fewer of each than it has bits.
+    places = @denominator.bit_length()
+    is_decimal =
+      ten_to_the(places).div_rem(@denominator) is some(split) and split.remainder.is_zero()
+    if not is_decimal { return "{@numerator}/{@denominator}" }
+    @to_fixed(places, :down).trim_end_chars("0")
+  }
+
+  // Reads "12", "0.25", ".25" or "1/3". Returns none for anything else, such as a sign, a space or
+  // a comma, which is a decimal point in some countries and groups thousands in others.
+  fn read(text: Str) -> Quantity? {
+    if text.cut('/') is (top, some(bottom)) {
+      return Quantity.from_big(try read_digits(top), try read_digits(bottom))
+    }
+
+    (units, after_point) = text.cut('.')
+    decimals = after_point else ""
+    Quantity.from_big(try read_digits("{units}{decimals}"), ten_to_the(decimals.size))
+  }
+}
+
+// Rounds to this many decimal places, for display.
+pub fn Quantity.to_fixed(self, places: Size, rounding: Round) -> Text {
+  scaled = @numerator.mul(ten_to_the(places)).to_integer()
+  rounded =
+    scaled.div_rounded(@denominator.to_integer(), rounding) else panic("a denominator isn't zero")
+  digits = rounded.decimal().pad_start(places + 1, '0')
+  if places == 0 { return digits }
+  "{digits.first_bytes(digits.size - places)}.{digits.last_bytes(places)}"
+}
+
+// A quantity has no upper limit, so whatever was written has to be readable.
+fn read_digits(digits: Str) -> Nat? { Nat.parse_decimal(digits, system.no_limit) }
+
+fn ten_to_the(exponent: Size) -> Nat { Nat.from_u64(10).pow(exponent) }
