@@ -1,0 +1,110 @@
+// A bill of materials: which parts go into which, and how many of each.
+
+import ./edges { Edge, Loop, parents_first }
+import ./fraction { Fraction }
+import ./quantity { Quantity }
+import ./tally { has_grown, is_total_of, stays_total }
+
+// For each part, `parents` has the parts that it goes straight into, and how much of it one unit of
+// each of those needs.
+pub type Bill<Part: Key + Copy + Owned> { pub readonly parents: Map<Part, Map<Part, Quantity>> }
+  // Every part comes after all of its parents, so none can contain itself.
+  claim every child, uses in @parents {
+    every parent, _ in uses { comes_before(@parents, parent, child) }
+  }
+
+// Makes a bill from edges in any order. Those with the same parent and child add up. `loose_parts`
+// names any parts that should be in the bill even if no edge mentions them.
+pub fn Bill.new(edges: [Edge<Part>], loose_parts: [Part] = []) -> Bill<Part> fails Loop<Part> {
+  // The bill says just what the edges do.
+  claim if succeeds {
+    every edge in edges { result.has(edge.parent) and result.has(edge.child) }
+  }
+
+  claim if succeeds {
+    every child, uses in result.parents { matches(uses, edges, child) }
+  }
+
+  var parents = Map<Part, Map<Part, Quantity>>()
+  order = parents_first(edges, loose_parts)
+  for at, part in order {
+    invariant every earlier in order[..at] { parents.has(earlier) }
+    invariant every _, uses in parents { uses.is_empty() }
+    invariant every edge in edges {
+      if parents.has(edge.child) { comes_before(parents, edge.parent, edge.child) }
+    }
+
+    parents[part] = Map()
+  }
+
+  for at, edge in edges {
+    invariant every each in edges { comes_before(parents, each.parent, each.child) }
+    invariant every child, uses in parents {
+      every parent, _ in uses { comes_before(parents, parent, child) }
+    }
+
+    invariant every child, uses in parents { matches(uses, edges[..at], child) }
+
+    spec before = parents
+    tally.add(edit parents[edge.child], edge.parent, edge.quantity)
+    prove every child, uses in parents { matches(uses, edges[..at + 1], child) } by {
+      still_matches(before[child], uses, edges[..at], edge, child)
+    }
+  }
+
+  Bill { parents }
+}
+
+pub fn Bill.has(self, part: read Part) -> Bool { @parents.has(part) }
+
+pub spec fn comes_before<Part: Key, V>(map: Map<Part, V>, first: Part, second: Part) -> Bool {
+  map.position(first) is some(i) and map.position(second) is some(j) and i < j
+}
+
+// Whether `uses` has just the parents that the edges give this child, each with its total.
+pub spec fn matches<Part: Key>(
+  uses: Map<Part, Quantity>,
+  edges: [Edge<Part>],
+  child: Part,
+) -> Bool {
+  opaque
+
+  every parent: Part { is_total_of(uses.get(parent), listed(edges, parent, child)) }
+}
+
+// The quantities of the edges between this parent and this child.
+pub spec fn listed<Part: Key>(edges: [Edge<Part>], parent: Part, child: Part) -> [Fraction] {
+  edges
+    .filter(edge => edge.parent == parent and edge.child == child)
+    .map(edge => edge.quantity.value())
+}
+
+proof fn still_matches<Part: Key>(
+  before: Map<Part, Quantity>,
+  after: Map<Part, Quantity>,
+  edges: [Edge<Part>],
+  edge: Edge<Part>,
+  child: Part,
+) {
+  require matches(before, edges, child)
+  require if child == edge.child {
+    has_grown(before, after, edge.parent, edge.quantity)
+  } else {
+    identical(before, after)
+  }
+
+  claim matches(after, edges + [edge], child)
+
+  prove every parent: Part {
+    is_total_of(after.get(parent), listed(edges + [edge], parent, child))
+  } by {
+    prove is_total_of(before.get(parent), listed(edges, parent, child))
+    if parent == edge.parent and child == edge.child {
+      prove listed(edges + [edge], parent, child)
+        == listed(edges, parent, child) + [edge.quantity.value()]
+      stays_total(before.get(parent), listed(edges, parent, child), edge.quantity, after[parent])
+    } else {
+      prove listed(edges + [edge], parent, child) == listed(edges, parent, child)
+    }
+  }
+}

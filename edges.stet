@@ -1,0 +1,100 @@
+// Puts the parts of a list of edges in order, or finds the loop that makes that impossible.
+
+import graph { Graph }
+import ./quantity { Quantity }
+
+// One unit of the parent needs this quantity of the child.
+pub data Edge<Part> { parent: Part, child: Part, quantity: Quantity }
+
+// Each of these parts contains the next, and the last contains the first.
+pub data Loop<Part> { parts: List<Part> }
+
+pub Loop<Part: Shown> is Shown {
+  fn text(self) -> Text {
+    names = @parts.map(part => "{part}")
+    "a part contains itself: {(names + names.first_items(1)).join(" -> ")}"
+  }
+}
+
+// Returns the loose parts and those that the edges mention, each after all of its parents.
+pub fn parents_first<Part: Key + Copy + Owned>(
+  edges: [Edge<Part>],
+  loose_parts: [Part],
+) -> List<Part> fails Loop<Part> {
+  claim if succeeds {
+    every edge in edges { result.has(edge.child) }
+  }
+
+  claim if succeeds {
+    every edge in edges {
+      every i, part in result {
+        if part == edge.child { result[..i].has(edge.parent) }
+      }
+    }
+  }
+
+  parts = mentioned(edges, loose_parts)
+  links = edges.map(edge => (number(parts, edge.child), number(parts, edge.parent)))
+  order = sort(parts.size, links) catch cycle { fail loop_of(cycle, parts) }
+  order.map(node => parts.key_at(node))
+}
+
+// The cycle leads from child to parent, so this turns it around. It starts at the same part.
+fn loop_of<Part: Key + Copy + Owned>(cycle: graph.Cycle, parts: Set<Part>) -> Loop<Part> {
+  names = parts.keys()
+  var upward = cycle.nodes.map(node => names.get(node) else panic("a cycle's nodes are parts"))
+  if upward.size > 1 { upward[1..].reverse() }
+  Loop { parts: upward }
+}
+
+// The same for numbered parts, where each link is a child and its parent.
+fn sort(count: Size, links: [(Int, Int)]) -> List<u32> {
+  proved require every link in links { 0 <= link.0 < count and 0 <= link.1 < count }
+  claim if succeeds {
+    every node in result { node < count }
+  }
+
+  claim if succeeds {
+    every link in links {
+      any node in result { node == link.0 }
+    }
+  }
+
+  claim if succeeds {
+    every link in links {
+      every i, node in result {
+        if node == link.0 {
+          any j in 0..i { result[j] == link.1 }
+        }
+      }
+    }
+  }
+
+  upward = Graph.from_edges(count, links) else panic("a bill has at most 2^30 parts and edges")
+  order = upward.reverse_toposort()
+  prove every link in links {
+    any node in order { node == link.0 }
+  } by {
+    prove 0 <= link.0 < upward.node_count
+    prove order.has(u32(link.0))
+  }
+
+  order
+}
+
+fn mentioned<Part: Key + Copy + Owned>(edges: [Edge<Part>], loose_parts: [Part]) -> Set<Part> {
+  claim every edge in edges { result.has(edge.parent) and result.has(edge.child) }
+
+  var parts = Set<Part>()
+  for edge in edges {
+    parts.add(edge.parent)
+    parts.add(edge.child)
+  }
+
+  parts.extend(loose_parts)
+  parts
+}
+
+fn number<Part: Key>(parts: Set<Part>, part: Part) -> Int {
+  parts.position(part) else panic("every part has a number")
+}

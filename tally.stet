@@ -1,0 +1,48 @@
+// Running totals, one for each part.
+
+import ./fraction { Fraction, total, total_grows, whole }
+import ./quantity { Quantity }
+
+// Adds to a part's total, which starts at zero.
+pub fn add<Part: Key + Copy + Owned>(
+  edit totals: Map<Part, Quantity>,
+  part: read Part,
+  more: Quantity,
+) {
+  claim has_grown(old totals, totals, part, more)
+
+  totals[part] = if totals.get(part) is some(sum) { sum.add(more) } else { more }
+}
+
+// Whether this part's total has grown by `more`, and the others are as they were.
+pub spec fn has_grown<Part: Key>(
+  before: Map<Part, Quantity>,
+  after: Map<Part, Quantity>,
+  part: Part,
+  more: Quantity,
+) -> Bool {
+  after.get(part) is some(sum)
+    and sum.value().equals(value_or_zero(before.get(part)).plus(more.value()))
+    and every other: Part {
+      other == part or identical(after.get(other), before.get(other))
+    }
+}
+
+pub spec fn value_or_zero(held: Quantity?) -> Fraction {
+  if held is some(sum) { sum.value() } else { whole(0) }
+}
+
+// Whether `held` is the total of these terms, or none if there aren't any.
+pub spec fn is_total_of(held: Quantity?, terms: [Fraction]) -> Bool {
+  opaque
+
+  (held is none) == (terms.size == 0) and value_or_zero(held).equals(total(terms))
+}
+
+pub proof fn stays_total(held: Quantity?, terms: [Fraction], more: Quantity, next: Quantity) {
+  require is_total_of(held, terms), next.value().equals(value_or_zero(held).plus(more.value()))
+
+  claim is_total_of(next, terms + [more.value()])
+
+  total_grows(terms, value_or_zero(held), more.value(), next.value())
+}
