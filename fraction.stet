@@ -26,6 +26,16 @@ pub spec fn Fraction.times(self, other: Fraction) -> Fraction {
   Fraction { top: @top * other.top, bottom: @bottom * other.bottom }
 }
 
+// Whether this is the smallest whole multiple of `step` that isn't below `exact`.
+pub spec fn Fraction.is_rounded_up(self, exact: Fraction, step: Fraction) -> Bool {
+  (any count: Whole { @equals(whole(count.number).times(step)) })
+    and not @is_below(exact)
+    and @minus(step).is_below(exact)
+}
+
+// An Int in an `any` has only 64 bits, and this has no limit.
+pub spec data Whole { number: Int }
+
 pub spec fn total(terms: [Fraction]) -> Fraction {
   claim if every term in terms { term.bottom > 0 } { result.bottom > 0 }
 
@@ -50,4 +60,28 @@ pub proof fn equals_is_transitive(a: Fraction, b: Fraction, c: Fraction) {
   require b.bottom > 0, a.equals(b), b.equals(c)
 
   claim a.equals(c)
+}
+
+// Equal fractions can stand in for each other in a comparison.
+pub proof fn same_order(a: Fraction, like_a: Fraction, b: Fraction) {
+  require a.bottom > 0, like_a.bottom > 0, b.bottom > 0, a.equals(like_a)
+
+  claim a.is_below(b) == like_a.is_below(b) and b.is_below(a) == b.is_below(like_a)
+}
+
+// Rounding up the number of steps rounds up the fraction.
+pub proof fn rounds_up(rounded: Fraction, count: Whole, exact: Fraction, step: Fraction) {
+  spec multiple = whole(count.number).times(step)
+  spec divisor = exact.bottom * step.top
+
+  require rounded.bottom > 0, exact.bottom > 0, step.bottom > 0, rounded.equals(multiple)
+  require (count.number - 1) * divisor < exact.top * step.bottom <= count.number * divisor
+
+  claim rounded.is_rounded_up(exact, step)
+
+  fewer = whole(count.number - 1).times(step)
+  same_order(rounded, multiple, exact)
+  prove fewer.is_below(exact)
+  prove rounded.minus(step).equals(fewer)
+  same_order(rounded.minus(step), fewer, exact)
 }

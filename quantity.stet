@@ -5,7 +5,7 @@ part quantity_text
 
 import big { Nat }
 import system
-import ./fraction { Fraction, whole }
+import ./fraction { Fraction, Whole, whole }
 
 pub type Count = Int where it >= 0
 pub type Divisor = Int where it >= 1
@@ -90,6 +90,31 @@ pub fn Quantity.checked_div(self, divisor: Quantity) -> Quantity? {
   claim (result is none) == divisor.is_zero()
 
   Quantity.from_big(@numerator.mul(divisor.denominator), @denominator.mul(divisor.numerator))
+}
+
+// Returns the smallest whole multiple of `step` that's at least this much.
+pub fn Quantity.round_up(self, step: Quantity) -> Quantity {
+  require not step.is_zero()
+
+  claim result.value().is_rounded_up(@value(), step.value())
+
+  count = ceil_div(@numerator.mul(step.denominator), @denominator.mul(step.numerator))
+  rounded = reduced(count.mul(step.numerator), step.denominator)
+  proof fraction.rounds_up(rounded.value(), Whole { number: count.value() }, @value(), step.value())
+  rounded
+}
+
+fn ceil_div(number: Nat, divisor: Nat) -> Nat {
+  proved require divisor.value() > 0
+
+  claim (result.value() - 1) * divisor.value() < number.value() <= result.value() * divisor.value()
+
+  division = number.div_rem(divisor) else panic("the divisor isn't zero")
+  if division.remainder.is_zero() {
+    division.quotient
+  } else {
+    division.quotient.add(Nat.from_u64(1))
+  }
 }
 
 // Puts a fraction in lowest terms.
