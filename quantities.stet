@@ -7,7 +7,9 @@ must only panic explicitly
 import ./bill
 import ./edges
 import ./fraction
+import ./netting
 import ./quantity
+import ./request
 
 // An exact amount that's zero or more: a whole number, a decimal or a fraction, of any size.
 pub type Quantity = quantity.Quantity
@@ -24,6 +26,15 @@ pub type Edge<Part> = edges.Edge<Part>
 
 // The failure for a part that contains itself.
 pub type Loop<Part> = edges.Loop<Part>
+
+// The demand, the stock and the batch sizes to plan for.
+pub type Request<Part: Key + Copy + Owned> = request.Request<Part>
+
+// A Quantity that isn't zero.
+pub type BatchSize = netting.BatchSize
+
+// The failure for a batch size of zero.
+pub type EmptyBatch<Part> = request.EmptyBatch<Part>
 
 // Only claims use this.
 pub type Fraction = fraction.Fraction
