@@ -1,9 +1,13 @@
 // A bill of materials: which parts go into which, and how many of each.
 
+part planning
+
 import ./edges { Edge, Loop, parents_first }
-import ./fraction { Fraction }
+import ./fraction { Fraction, total, total_grows }
+import ./netting { Supply, does_no_harm, follows_rules, supply_for }
 import ./quantity { Quantity }
-import ./tally { has_grown, is_total_of, stays_total }
+import ./request { Request }
+import ./tally { has_grown, is_total_of, stays_total, value_or_zero }
 
 // For each part, `parents` has the parts that it goes straight into, and how much of it one unit of
 // each of those needs.
@@ -55,7 +59,7 @@ pub fn Bill.new(edges: [Edge<Part>], loose_parts: [Part] = []) -> Bill<Part> fai
   Bill { parents }
 }
 
-pub fn Bill.has(self, part: read Part) -> Bool { @parents.has(part) }
+pub fn Bill.has(self, part: Part) -> Bool { @parents.has(part) }
 
 pub spec fn comes_before<Part: Key, V>(map: Map<Part, V>, first: Part, second: Part) -> Bool {
   map.position(first) is some(i) and map.position(second) is some(j) and i < j

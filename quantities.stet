@@ -36,5 +36,17 @@ pub type BatchSize = netting.BatchSize
 // The failure for a batch size of zero.
 pub type EmptyBatch<Part> = request.EmptyBatch<Part>
 
+// What `bill.plan(request)` returns: a Map with a Line for every part, parents first.
+pub type Plan<Part: Key + Copy + Owned> = bill.Plan<Part>
+
+// One part's demand, where it comes from, and how it's met.
+pub type Line<Part: Key + Copy + Owned> = bill.Line<Part>
+
+// How one part's demand is met, from stock and in batches.
+pub type Supply = netting.Supply
+
+// The failure for a request that names a part which isn't in the bill.
+pub type UnknownPart<Part> = bill.UnknownPart<Part>
+
 // Only claims use this.
 pub type Fraction = fraction.Fraction

@@ -25,7 +25,7 @@ pub fn Request.new() -> Request<Part> {
 
 // Asks for this much of a part, on top of what's been asked for already. It may be any part, and
 // not only a finished product.
-pub fn Request.add_demand(edit self, part: read Part, quantity: Quantity) {
+pub fn Request.add_demand(edit self, part: Part, quantity: Quantity) {
   claim has_grown(old @demand, @demand, part, quantity)
   claim identical(self, Request { ..old self, demand: @demand })
 
@@ -33,7 +33,7 @@ pub fn Request.add_demand(edit self, part: read Part, quantity: Quantity) {
 }
 
 // Says that this much of a part is on hand, on top of any stock that's been added already.
-pub fn Request.add_stock(edit self, part: read Part, quantity: Quantity) {
+pub fn Request.add_stock(edit self, part: Part, quantity: Quantity) {
   claim has_grown(old @stock, @stock, part, quantity)
   claim identical(self, Request { ..old self, stock: @stock })
 
@@ -42,7 +42,7 @@ pub fn Request.add_stock(edit self, part: read Part, quantity: Quantity) {
 
 // Says that a part can only be made or bought in multiples of `size`, in place of any earlier size.
 // A part with no batch size isn't rounded at all, so give 1 for a part that can't be divided.
-pub fn Request.set_batch_size(edit self, part: read Part, size: Quantity) fails EmptyBatch<Part> {
+pub fn Request.set_batch_size(edit self, part: Part, size: Quantity) fails EmptyBatch<Part> {
   claim fails == size.is_zero()
   claim if succeeds { @batch_sizes.get(part) == size } else { identical(self, old self) }
   claim every other: Part {

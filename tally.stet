@@ -4,11 +4,7 @@ import ./fraction { Fraction, total, total_grows, whole }
 import ./quantity { Quantity }
 
 // Adds to a part's total, which starts at zero.
-pub fn add<Part: Key + Copy + Owned>(
-  edit totals: Map<Part, Quantity>,
-  part: read Part,
-  more: Quantity,
-) {
+pub fn add<Part: Key + Copy + Owned>(edit totals: Map<Part, Quantity>, part: Part, more: Quantity) {
   claim has_grown(old totals, totals, part, more)
 
   totals[part] = if totals.get(part) is some(sum) { sum.add(more) } else { more }

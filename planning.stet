@@ -1,0 +1,180 @@
+// Works out how much of every part a request needs, in one pass from parents to children.
+
+part of bill
+
+// Has a line for every part in the bill, each after those of its parents.
+pub type Plan<Part: Key + Copy + Owned> = Map<Part, Line<Part>>
+
+pub data Line<Part: Key + Copy + Owned> {
+  // What the request asked for directly.
+  requested: Quantity,
+  // What each parent needs. A parent that needs none in this plan is left out.
+  contributions: Map<Part, Quantity>,
+  // `requested` plus all of the contributions.
+  gross: Quantity,
+  // How the gross demand is met.
+  supply: Supply,
+}
+
+// The request names a part that isn't in the bill. If that were ignored, a misspelling would drop
+// some demand, or leave real stock unused.
+pub data UnknownPart<Part> { part: Part }
+
+pub UnknownPart<Part: Shown> is Shown {
+  fn text(self) -> Text { "{@part} isn't in the bill" }
+}
+
+pub fn Bill.plan(self, request: Request<Part>) -> Plan<Part> fails UnknownPart<Part> {
+  claim succeeds
+    == (knows_all(self, request.demand)
+      and knows_all(self, request.stock)
+      and knows_all(self, request.batch_sizes))
+  claim if succeeds { result.keys() == @parents.keys() }
+  claim if succeeds {
+    every part, line in result { adds_up(line, request.demand.get(part)) }
+  }
+
+  claim if succeeds {
+    every part, line in result { is_supplied(line, request, part) }
+  }
+
+  claim if succeeds {
+    every part, line in result { is_passed_down(line.contributions, @parents[part], result) }
+  }
+
+  refuse_unknown(self, request.demand)
+  refuse_unknown(self, request.stock)
+  refuse_unknown(self, request.batch_sizes)
+
+  var lines = Plan<Part>()
+  for at in 0..@parents.size {
+    invariant lines.size == at and every i in 0..at { lines.key_at(i) == @parents.key_at(i) }
+    invariant every part, line in lines { adds_up(line, request.demand.get(part)) }
+    invariant every part, line in lines { is_supplied(line, request, part) }
+    invariant every part, line in lines {
+      is_passed_down(line.contributions, @parents[part], lines)
+    }
+
+    part = @parents.key_at(at)
+    lines[part] = settle(part, contributions_of(@parents.value_at(at), lines), request)
+  }
+
+  lines
+}
+
+fn refuse_unknown<Part: Key + Copy + Owned, V>(bill: Bill<Part>, named: Map<Part, V>)
+    fails UnknownPart<Part> {
+  claim succeeds == knows_all(bill, named)
+
+  for part, _ in named {
+    if not bill.has(part) { fail UnknownPart<Part> { part } }
+  }
+}
+
+fn contributions_of<Part: Key + Copy + Owned>(
+  uses: Map<Part, Quantity>,
+  settled: Plan<Part>,
+) -> Map<Part, Quantity> {
+  proved require every parent, _ in uses { settled.has(parent) }
+
+  claim is_passed_down(result, uses, settled)
+
+  var contributions = Map<Part, Quantity>()
+  for parent, per_unit in uses {
+    invariant every each, amount in contributions {
+      uses.has(each) and not _rest.has(each) and not amount.is_zero()
+    }
+
+    invariant every each, amount in uses {
+      _rest.has(each) or is_product(contributions.get(each), settled[each].supply.planned, amount)
+    }
+
+    planned = settled[parent].supply.planned
+    needed = planned.mul(per_unit)
+    prove is_product(if needed.is_zero() { none } else { needed }, planned, per_unit)
+    if not needed.is_zero() { contributions[parent] = needed }
+  }
+
+  contributions
+}
+
+fn settle<Part: Key + Copy + Owned>(
+  part: Part,
+  take contributions: Map<Part, Quantity>,
+  request: Request<Part>,
+) -> Line<Part> {
+  claim identical(result.contributions, old contributions)
+  claim adds_up(result, request.demand.get(part)) and is_supplied(result, request, part)
+
+  requested = request.demand.get(part) else Quantity(0)
+  gross = requested.add(sum(contributions.values()))
+  on_hand = request.stock.get(part) else Quantity(0)
+  supply = supply_for(gross, on_hand, request.batch_sizes.get(part))
+  Line { requested, contributions, gross, supply }
+}
+
+fn sum(terms: [Quantity]) -> Quantity {
+  claim result.value().equals(total(terms.map(term => term.value())))
+
+  var so_far = Quantity(0)
+  for at, term in terms {
+    invariant so_far.value().equals(total(terms[..at].map(each => each.value())))
+
+    next = so_far.add(term)
+    proof total_grows(
+      terms[..at].map(each => each.value()),
+      so_far.value(),
+      term.value(),
+      next.value(),
+    )
+    so_far = next
+  }
+
+  so_far
+}
+
+pub spec fn knows_all<Part: Key + Copy + Owned, V>(bill: Bill<Part>, named: Map<Part, V>) -> Bool {
+  every part, _ in named { bill.parents.has(part) }
+}
+
+// Whether the gross demand is the direct request plus the parents' contributions.
+pub spec fn adds_up<Part: Key + Copy + Owned>(line: Line<Part>, demand: Quantity?) -> Bool {
+  opaque
+
+  terms = line.contributions.values().map(term => term.value())
+  line.requested.value().equals(value_or_zero(demand))
+    and line.gross.value().equals(line.requested.value().plus(total(terms)))
+}
+
+// Whether the whole gross demand is netted against the part's stock, and rounded to its batches.
+pub spec fn is_supplied<Part: Key + Copy + Owned>(
+  line: Line<Part>,
+  request: Request<Part>,
+  part: Part,
+) -> Bool {
+  opaque
+
+  on_hand = value_or_zero(request.stock.get(part))
+  batch = request.batch_sizes.get(part)
+  follows_rules(line.supply, line.gross.value(), on_hand, batch)
+    and does_no_harm(line.supply, line.gross.value(), on_hand, batch)
+}
+
+// Whether each parent contributes what's planned for it times its quantity, and nothing else does.
+pub spec fn is_passed_down<Part: Key + Copy + Owned>(
+  contributions: Map<Part, Quantity>,
+  uses: Map<Part, Quantity>,
+  lines: Plan<Part>,
+) -> Bool {
+  (every parent, needed in contributions { uses.has(parent) and not needed.is_zero() })
+    and every parent, per_unit in uses {
+      lines.get(parent) is some(line)
+        and is_product(contributions.get(parent), line.supply.planned, per_unit)
+    }
+}
+
+pub spec fn is_product(needed: Quantity?, planned: Quantity, per_unit: Quantity) -> Bool {
+  opaque
+
+  value_or_zero(needed).equals(planned.value().times(per_unit.value()))
+}
