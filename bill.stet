@@ -1,6 +1,6 @@
 // A bill of materials: which parts go into which, and how many of each.
 
-part planning
+part planning, where_used
 
 import ./edges { Edge, Loop, parents_first }
 import ./fraction { Fraction, total, total_grows }
