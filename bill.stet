@@ -2,9 +2,10 @@
 
 part planning, where_used
 
-import ./edges { Edge, Loop, parents_first }
+import ./edges { Edge, parents_first }
 import ./fraction { Fraction, total, total_grows }
 import ./netting { Supply, does_no_harm, follows_rules, supply_for }
+import ./quantities { Loop, UnknownPart }
 import ./quantity { Quantity }
 import ./request { Request }
 import ./tally { has_grown, is_total_of, stays_total, value_or_zero }

@@ -1,20 +1,11 @@
 // Puts the parts of a list of edges in order, or finds the loop that makes that impossible.
 
 import graph { Graph }
+import ./quantities { Loop }
 import ./quantity { Quantity }
 
 // One unit of the parent needs this quantity of the child.
 pub data Edge<Part> { parent: Part, child: Part, quantity: Quantity }
-
-// Each of these parts contains the next, and the last contains the first.
-pub data Loop<Part> { parts: List<Part> }
-
-pub Loop<Part: Shown> is Shown {
-  fn text(self) -> Text {
-    names = @parts.map(part => "{part}")
-    "a part contains itself: {(names + names.first_items(1)).join(" -> ")}"
-  }
-}
 
 // Returns the loose parts and those that the edges mention, each after all of its parents.
 pub fn parents_first<Part: Key + Copy + Owned>(

@@ -16,14 +16,6 @@ pub data Line<Part: Key + Copy + Owned> {
   supply: Supply,
 }
 
-// The request names a part that isn't in the bill. If that were ignored, a misspelling would drop
-// some demand, or leave real stock unused.
-pub data UnknownPart<Part> { part: Part }
-
-pub UnknownPart<Part: Shown> is Shown {
-  fn text(self) -> Text { "{@part} isn't in the bill" }
-}
-
 pub fn Bill.plan(self, request: Request<Part>) -> Plan<Part> fails UnknownPart<Part> {
   claim succeeds
     == (knows_all(self, request.demand)

@@ -2,6 +2,8 @@
 
 pub module
 
+part failures
+
 must only panic explicitly
 
 import ./bill
@@ -24,17 +26,11 @@ pub type Bill<Part: Key + Copy + Owned> = bill.Bill<Part>
 // One unit of the parent needs this quantity of the child.
 pub type Edge<Part> = edges.Edge<Part>
 
-// The failure for a part that contains itself.
-pub type Loop<Part> = edges.Loop<Part>
-
 // The demand, the stock and the batch sizes to plan for.
 pub type Request<Part: Key + Copy + Owned> = request.Request<Part>
 
 // A Quantity that isn't zero.
 pub type BatchSize = netting.BatchSize
-
-// The failure for a batch size of zero.
-pub type EmptyBatch<Part> = request.EmptyBatch<Part>
 
 // What `bill.plan(request)` returns: a Map with a Line for every part, parents first.
 pub type Plan<Part: Key + Copy + Owned> = bill.Plan<Part>
@@ -44,9 +40,6 @@ pub type Line<Part: Key + Copy + Owned> = bill.Line<Part>
 
 // How one part's demand is met, from stock and in batches.
 pub type Supply = netting.Supply
-
-// The failure for a request that names a part which isn't in the bill.
-pub type UnknownPart<Part> = bill.UnknownPart<Part>
 
 // Only claims use this.
 pub type Fraction = fraction.Fraction

@@ -1,6 +1,7 @@
 // What a plan starts from: the demand, the stock on hand and the batch sizes.
 
 import ./netting { BatchSize }
+import ./quantities { EmptyBatch }
 import ./quantity { Quantity }
 import ./tally { has_grown }
 
@@ -8,13 +9,6 @@ pub type Request<Part: Key + Copy + Owned> {
   pub readonly demand: Map<Part, Quantity> = Map(),
   pub readonly stock: Map<Part, Quantity> = Map(),
   pub readonly batch_sizes: Map<Part, BatchSize> = Map(),
-}
-
-// No number of empty batches could meet a demand.
-pub data EmptyBatch<Part> { part: Part }
-
-pub EmptyBatch<Part: Shown> is Shown {
-  fn text(self) -> Text { "the batch size of {@part} is zero" }
 }
 
 pub fn Request.new() -> Request<Part> {
