@@ -1,0 +1,40 @@
+// Bills whose shapes would defeat a tree expansion, a recursion or an Int.
+
+import big { Nat }
+import quantities { Bill, Edge, Loop, Quantity, Request }
+
+fn link(parent: Int, child: Int) -> Edge<Int> { Edge { parent, child, quantity: Quantity(1) } }
+
+fn one_of(part: Int) -> Request<Int> {
+  var request = Request<Int>()
+  request.add_demand(part, Quantity(1))
+  request
+}
+
+test "200 stacked diamonds have 2^200 paths, and each is counted" {
+  var edges = List<Edge<Int>>()
+  for top in 0..600 by 3 {
+    for side in [top + 1, top + 2] { edges.extend([link(top, side), link(side, top + 3)]) }
+  }
+
+  bill = Bill.new(edges)
+  paths = Quantity.from_big(Nat.from_u64(2).pow(200), Nat.from_u64(1))
+  expect paths == bill.plan(one_of(0))[600].gross
+  expect paths == bill.where_used(600)[0]
+}
+
+test "a chain may be very deep, and so may a loop" {
+  depth = 100_000
+  var edges = List.filled_by(depth, i => link(depth - i - 1, depth - i))
+  bill = Bill.new(edges)
+  expect bill.plan(one_of(0))[depth].gross == Quantity(1)
+  expect bill.where_used(depth).size == depth
+
+  edges.push(link(depth, 0))
+  _ = Bill.new(edges) catch Loop { parts } {
+    expect parts.size == depth + 1
+    return
+  }
+
+  panic("the loop wasn't refused")
+}
