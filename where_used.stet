@@ -7,6 +7,7 @@ part of bill
 // For just the direct parents, read `parents`.
 pub fn Bill.where_used(self, part: Part) -> Map<Part, Quantity> fails UnknownPart<Part> {
   claim succeeds == @has(part)
+  claim terminates
 
   start = @parents.position(part) else fail UnknownPart<Part> { part }
   var totals = Map<Part, Quantity>(), waiting = Heap<Int>(), containers = Map<Part, Quantity>()
@@ -15,8 +16,12 @@ pub fn Bill.where_used(self, part: Part) -> Map<Part, Quantity> fails UnknownPar
 
   // Taking the bill's latest part first means that a total is complete before it's passed up, so
   // no part is visited twice.
+  var last_visited = @parents.size
   while waiting.pop(is_later) is some(at) {
-    if not 0 <= at < @parents.size { panic("only the bill's positions are queued") }
+    decreases last_visited
+
+    if not 0 <= at < last_visited { panic("a parent comes before its child in the bill") }
+    last_visited = at
     child = @parents.key_at(at)
     inside = totals.get(child) else panic("a queued part has a total")
     if at != start { containers[child] = inside }
