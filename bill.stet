@@ -84,6 +84,7 @@ pub spec fn listed<Part: Key>(edges: [Edge<Part>], parent: Part, child: Part) ->
     .map(edge => edge.quantity.value())
 }
 
+// Adding an edge's quantity to its child's uses keeps every child's uses in step with the edges.
 proof fn still_matches<Part: Key>(
   before: Map<Part, Quantity>,
   after: Map<Part, Quantity>,
@@ -103,7 +104,6 @@ proof fn still_matches<Part: Key>(
   prove every parent: Part {
     is_total_of(after.get(parent), listed(edges + [edge], parent, child))
   } by {
-    prove is_total_of(before.get(parent), listed(edges, parent, child))
     if parent == edge.parent and child == edge.child {
       prove listed(edges + [edge], parent, child)
         == listed(edges, parent, child) + [edge.quantity.value()]

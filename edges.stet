@@ -67,7 +67,6 @@ fn sort(count: Size, links: [(Int, Int)]) -> List<u32> {
     any node in order { node == link.0 }
   } by {
     prove 0 <= link.0 < upward.node_count
-    prove order.has(u32(link.0))
   }
 
   order

@@ -51,15 +51,6 @@ pub proof fn total_grows(terms: [Fraction], sum: Fraction, term: Fraction, next:
   claim next.equals(total(terms + [term]))
 
   prove total(terms + [term]) == total(terms).plus(term)
-  prove sum.plus(term).equals(total(terms).plus(term))
-
-  equals_is_transitive(next, sum.plus(term), total(terms).plus(term))
-}
-
-pub proof fn equals_is_transitive(a: Fraction, b: Fraction, c: Fraction) {
-  require b.bottom > 0, a.equals(b), b.equals(c)
-
-  claim a.equals(c)
 }
 
 // Equal fractions can stand in for each other in a comparison.
@@ -80,8 +71,5 @@ pub proof fn rounds_up(rounded: Fraction, count: Whole, exact: Fraction, step: F
   claim rounded.is_rounded_up(exact, step)
 
   fewer = whole(count.number - 1).times(step)
-  same_order(rounded, multiple, exact)
-  prove fewer.is_below(exact)
   prove rounded.minus(step).equals(fewer)
-  same_order(rounded.minus(step), fewer, exact)
 }

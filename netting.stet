@@ -37,6 +37,7 @@ pub fn supply_for(gross: Quantity, on_hand: Quantity, batch: BatchSize?) -> Supp
   Supply { from_stock, net, planned, left_over }
 }
 
+// Stock is used as far as it goes, and what's still needed is rounded up to whole batches.
 pub spec fn follows_rules(
   supply: Supply,
   gross: Fraction,
@@ -78,6 +79,8 @@ pub spec fn does_no_harm(
   not is_short and not overdraws_stock and not (planned.top > 0 and has_spare)
 }
 
+// The rest is the proof that following the rules does no harm.
+
 spec fn is_shortfall(net: Fraction, gross: Fraction, on_hand: Fraction) -> Bool {
   gross.bottom > 0
     and on_hand.bottom > 0
@@ -98,8 +101,6 @@ proof fn covers(gross: Fraction, on_hand: Fraction, net: Fraction, planned: Frac
 
   claim not on_hand.plus(planned).is_below(gross)
   claim if planned == net and planned.top > 0 { not gross.is_below(on_hand.plus(planned)) }
-
-  if not gross.is_below(on_hand) { same_order(net, gross.minus(on_hand), planned) }
 }
 
 proof fn has_no_spare(

@@ -16,6 +16,7 @@ pub data Line<Part: Key + Copy + Owned> {
   supply: Supply,
 }
 
+// Works out the total needed of every part. The bill and the request are left as they were.
 pub fn Bill.plan(self, request: Request<Part>) -> Plan<Part> fails UnknownPart<Part> {
   claim succeeds
     == (knows_all(self, request.demand)
@@ -110,6 +111,7 @@ fn sum(terms: [Quantity]) -> Quantity {
 
   var so_far = Quantity(0)
   for at, term in terms {
+    // The running sum is the exact total of the terms so far.
     invariant so_far.value().equals(total(terms[..at].map(each => each.value())))
 
     next = so_far.add(term)
