@@ -1,3 +1,85 @@
 # quantities
 
-A Stet package that multiplies and totals exact quantities through a graph of shared parts.
+A Stet package that multiplies and totals exact quantities through a graph of shared parts, such as recipes, assemblies or nested bundles. It nets off stock and rounds up to batch sizes before it passes demand down, and it never expands the graph into a tree.
+
+## Using it
+Add it to your program with `stet add PATH/TO/THIS/FOLDER shop/quantities`, with any scope in place of `shop`.
+
+```stet
+import shop/quantities { Bill, Edge, Quantity, Request }
+
+fn main() {
+  bill = Bill<Text>.new([
+    Edge { parent: "bike", child: "wheel", quantity: Quantity(2) },
+    Edge { parent: "bike", child: "bolt", quantity: Quantity(5) },
+    Edge { parent: "wheel", child: "bolt", quantity: Quantity(2) },
+  ])
+
+  var request = Request<Text>()
+  request.add_demand("bike", Quantity(10))
+  request.add_stock("wheel", Quantity(3))
+  request.add_stock("bolt", Quantity(20))
+  request.set_batch_size("bolt", Quantity(50))
+
+  plan = bill.plan(request)
+  for part, line in plan { Console.print("{part}: need {line.gross}, get {line.supply.planned}") }
+  for parent, n in plan["bolt"].contributions { Console.print("{n} bolts are for {parent}") }
+  for whole, n in bill.where_used("bolt") { Console.print("one {whole} has {n} bolts") }
+}
+```
+```
+bike: need 10, get 10
+wheel: need 20, get 17
+bolt: need 84, get 100
+50 bolts are for bike
+34 bolts are for wheel
+one wheel has 2 bolts
+one bike has 9 bolts
+```
+demo/main.stet plans a bakery's morning, with fractions and a refused loop.
+
+| Call | What it does |
+|-|-|
+| `Bill.new(edges, loose_parts = [])` | Makes a bill, which can be planned many times. A part is a Text, an Int or any other key. `loose_parts` adds parts that are in no edge. It fails with `Loop { parts }` if a part contains itself. |
+| `bill.has(part)` | Says whether a part is in the bill. |
+| `bill.parents[part]` | A Map of the parts that it goes straight into, with the quantity for one unit of each. |
+| `bill.where_used(part)` | The same at any depth, totaled over all routes, before stock or rounding. It fails with `UnknownPart`. |
+| `request.add_demand(part, quantity)`, `add_stock` | Adds to the demand for any part, or to its stock. |
+| `request.set_batch_size(part, size)` | Has a part planned in multiples of this size. Without one it isn't rounded, so give 1 for what can't be divided. A size of zero fails with `EmptyBatch`. |
+| `bill.plan(request)` | Returns a Map with a line for every part, parents first. It fails with `UnknownPart` if the request names a part that isn't in the bill. |
+
+Indexing a plan or `parents` by an unknown part panics, as with any Map, so use `get` for a name from outside.
+
+| In a line | What it is |
+|-|-|
+| `requested` | What the request asked for directly |
+| `contributions` | A Map of what each parent needs, without the parents that need none |
+| `gross` | `requested` plus the contributions |
+| `supply.from_stock` | The stock that gets used |
+| `supply.net` | What stock doesn't cover |
+| `supply.planned` | `net` rounded up to whole batches: what to make or buy, and what's passed down |
+| `supply.left_over` | The unused stock, or the rest of the last batch |
+
+A `Quantity` is a fraction of any size that's zero or more, such as `Quantity(3)` or `Quantity(1, 3)`. `Quantity.read(text)` takes `12`, `0.25` or `1/3`, and returns none for anything else. It prints exactly, as a decimal if it has one and otherwise as a fraction, and `to_fixed(2, :half_up)` rounds it for display. It also has `==`, `compare`, `add`, `checked_sub`, `mul`, `checked_div`, `round_up`, `is_zero`, `is_whole` and `to_int`. Units are up to you: keep to one for each part.
+
+## Size and speed
+A plan does one multiplication and one addition for each edge. With 100,000 parts, 950,000 edges and fractional quantities (test/large.stet), making the bill took 0.25 s and planning it 1 s, in 530 MB. Arithmetic slows as numbers get longer: a chain of 3,000 levels of 1.03 reaches 6,000 digits and takes 2 s. `Quantity.read` sets no limit on digits, so limit the length of any text from strangers. A bill holds up to 2^30 parts and 2^30 edges, and panics beyond that.
+
+## What's proved
+The proofs are checked for parts that are Ints, and cover the calls that return.
+- A bill has the parts of every edge, and between any two parts it has just the total of the edges that were given. Every part comes after its parents, so no bill has a loop.
+- A plan has one line for each part, in that order. It's refused just when the request names an unknown part.
+- A part's gross demand is exactly its direct request plus its contributions. Each contribution is what's finally planned for that parent times the quantity for one unit, and no parent that needs any is missing.
+- Stock is taken once, from the whole gross demand, and the rest is rounded once, up to the nearest whole number of batches.
+- Stock plus what's planned always covers the demand. No more stock is used than there is, and no batch is planned that could be done without.
+- Adding demand or stock adds exactly that much to that part, and changes nothing else.
+- Adding, subtracting, multiplying, dividing, comparing and rounding up quantities are exact. That rests on one thing which is checked on every call: that a fraction's common factor leaves no remainder.
+- `where_used` ends, because it checks on every step that it has moved up the bill.
+
+## What's only tested
+- That a bill without a loop is accepted and has its loose parts and no others, and that a reported loop is really there.
+- The parts and quantities that `where_used` returns.
+- Reading, printing and converting quantities, and that they're in lowest terms, which `==` relies on.
+- That a bill may be 100,000 levels deep, or have 2^200 paths.
+
+tests/model.tests compares plans, loops and `where_used` with a slow model that follows every path.
