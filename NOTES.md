@@ -17,7 +17,7 @@
 - An edge may have a quantity of zero. It passes no demand down, but still counts as a use, and can still close a loop.
 - A loop anywhere refuses the whole bill, even if no request would reach it. If there are several, one is reported, and it may not be the shortest.
 - Stock is netted off a part that's requested directly, too.
-- Parts are listed in the order that the edges first mention them, and then the loose parts, except that a part's parents are moved ahead of it.
+- Parts are listed in the order that the edges first mention them, and then the loose parts, except that a part's parents are moved ahead of it. Those keep the order of their first mention too, each with its own parents moved ahead of it.
 - `where_used` lists a part before its own parents, and doesn't list the part that was asked about.
 - A new batch size for a part replaces the earlier one.
 - JSON holds a quantity as its text, and may also give one as a plain number.

@@ -6,6 +6,11 @@ test "parts come after their parents, whatever order the edges are in" {
   expect listing(bill.parents["bolt"]) == "wheel 2, bike 4"
 }
 
+test "parents that are moved ahead of a part keep the order of their first mention" {
+  bill = bill_of("pie 1 salt, bun 1 yeast, tart 1 jam, tart 1 salt, bun 1 salt")
+  expect bill.parents.keys() == ["pie", "bun", "tart", "salt", "yeast", "jam"]
+}
+
 test "edges between the same two parts add up" {
   bill = bill_of("cake 1/2 butter, cake 2 egg, cake 1/3 butter")
   expect listing(bill.parents["butter"]) == "cake 5/6"

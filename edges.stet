@@ -25,7 +25,11 @@ pub fn parents_first<Part: Key + Copy + Owned>(
   }
 
   parts = mentioned(edges, loose_parts)
-  links = edges.map(edge => (number(parts, edge.child), number(parts, edge.parent)))
+  var links = edges.map(edge => (number(parts, edge.child), number(parts, edge.parent)))
+
+  // The sort takes a part's parents in the order of their links, which has to be that of their
+  // first mention.
+  links.sort_by_int(link => link.1)
   order = sort(parts.size, links) catch cycle { fail loop_of(cycle, parts) }
   order.map(node => parts.key_at(node))
 }

@@ -1,0 +1,61 @@
+// Compares bills of up to 40 parts with slow models, written from NOTES.md. The five parts of
+// model.tests are too few for a long answer, or for many parts that are out of order.
+
+import quantities { Bill, Edge, Quantity, Request }
+import random
+
+const part_count = 40
+
+// The parts are ranked at random, and every edge leads down the ranks. So there's no loop, and
+// neither a part's name nor its first mention says where it belongs.
+fn random_edges(edit rng: random.Rng) -> List<Edge<Int>> {
+  var ranked = List.filled_by(part_count, part => part), edges = List<Edge<Int>>()
+  rng.shuffle(edit ranked)
+  for _ in 0..rng.below(3 * part_count) {
+    ends = rng.sample(List.filled_by(part_count, rank => rank), 2).sorted()
+    quantity = Quantity(rng.below(8), 1 + rng.below(6))
+    edges.push(Edge { parent: ranked[ends[0]], child: ranked[ends[1]], quantity })
+  }
+
+  edges
+}
+
+fn is_linked(edges: [Edge<Int>], parent: Int, child: Int) -> Bool {
+  edges.any(edge => edge.parent == parent and edge.child == child)
+}
+
+fn expected_order(edges: [Edge<Int>], loose_parts: [Int]) -> List<Int> {
+  var mentioned = List<Int>(), order = List<Int>()
+  for edge in edges {
+    mentioned.push_unique(edge.parent)
+    mentioned.push_unique(edge.child)
+  }
+
+  for part in loose_parts { mentioned.push_unique(part) }
+  for part in mentioned { place(edit order, part, edges, mentioned) }
+  order
+}
+
+// Lists a part, after moving ahead of it any parents that aren't listed yet.
+fn place(edit order: List<Int>, part: Int, edges: [Edge<Int>], mentioned: [Int]) {
+  if order.has(part) { return }
+  for other in mentioned {
+    if is_linked(edges, other, part) { place(edit order, other, edges, mentioned) }
+  }
+
+  order.push(part)
+}
+
+test "a plan lists parts by first mention, with parents moved ahead" (seed: Int) {
+  var rng = random.new(seed)
+  edges = random_edges(edit rng)
+  loose_parts = List.filled_by(rng.below(8), _ => rng.below(2 * part_count))
+  bill = Bill.new(edges, loose_parts)
+  order = expected_order(edges, loose_parts)
+  expect bill.parents.keys() == order
+
+  // The order of the request makes no difference.
+  var request = Request<Int>()
+  for part in rng.sample(order, order.size / 2) { request.add_demand(part, Quantity(1)) }
+  expect bill.plan(request).keys() == order
+}
