@@ -2,7 +2,7 @@
 
 part planning, where_used
 
-import ./edges { Edge, parents_first }
+import ./edges { Edge, is_named, parents_first }
 import ./fraction { Fraction, total, total_grows }
 import ./netting { Supply, does_no_harm, follows_rules, supply_for }
 import ./quantities { Loop, UnknownPart }
@@ -23,6 +23,10 @@ pub type Bill<Part: Key + Copy + Owned> { pub readonly parents: Map<Part, Map<Pa
 pub fn Bill.new(edges: [Edge<Part>], loose_parts: [Part] = []) -> Bill<Part> fails Loop<Part> {
   // The bill says just what the edges do.
   claim if succeeds {
+    every part: Part { result.has(part) == is_named(part, edges, loose_parts) }
+  }
+
+  claim if succeeds {
     every edge in edges { result.has(edge.parent) and result.has(edge.child) }
   }
 
@@ -34,7 +38,7 @@ pub fn Bill.new(edges: [Edge<Part>], loose_parts: [Part] = []) -> Bill<Part> fai
   order = parents_first(edges, loose_parts)
   for at, part in order {
     invariant every earlier in order[..at] { parents.has(earlier) }
-    invariant every _, uses in parents { uses.is_empty() }
+    invariant every each, uses in parents { order.has(each) and uses.is_empty() }
     invariant every edge in edges {
       if parents.has(edge.child) { comes_before(parents, edge.parent, edge.child) }
     }
@@ -43,6 +47,7 @@ pub fn Bill.new(edges: [Edge<Part>], loose_parts: [Part] = []) -> Bill<Part> fai
   }
 
   for at, edge in edges {
+    invariant every part: Part { parents.has(part) == order.has(part) }
     invariant every each in edges { comes_before(parents, each.parent, each.child) }
     invariant every child, uses in parents {
       every parent, _ in uses { comes_before(parents, parent, child) }

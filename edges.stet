@@ -7,11 +7,19 @@ import ./quantity { Quantity }
 // One unit of the parent needs this quantity of the child.
 pub data Edge<Part> { parent: Part, child: Part, quantity: Quantity }
 
+pub spec fn is_named<Part: Key>(part: Part, edges: [Edge<Part>], loose_parts: [Part]) -> Bool {
+  loose_parts.has(part) or any edge in edges { edge.parent == part or edge.child == part }
+}
+
 // Returns the loose parts and those that the edges mention, each after all of its parents.
 pub fn parents_first<Part: Key + Copy + Owned>(
   edges: [Edge<Part>],
   loose_parts: [Part],
 ) -> List<Part> fails Loop<Part> {
+  claim if succeeds {
+    every part: Part { result.has(part) == is_named(part, edges, loose_parts) }
+  }
+
   claim if succeeds {
     every edge in edges { result.has(edge.child) }
   }
@@ -31,7 +39,15 @@ pub fn parents_first<Part: Key + Copy + Owned>(
   // first mention.
   links.sort_by_int(link => link.1)
   order = sort(parts.size, links) catch cycle { fail loop_of(cycle, parts) }
-  order.map(node => parts.key_at(node))
+  names: List<Part> = order.map(node => parts.key_at(node))
+  prove every part: Part { names.has(part) == parts.has(part) } by {
+    if parts.position(part) is some(at) {
+      prove 0 <= at < parts.size
+      prove any node in order { node == at }
+    }
+  }
+
+  names
 }
 
 // The cycle leads from child to parent, so this turns it around. It starts at the same part.
@@ -42,7 +58,7 @@ fn loop_of<Part: Key + Copy + Owned>(cycle: graph.Cycle, parts: Set<Part>) -> Lo
   Loop { parts: upward }
 }
 
-// The same for numbered parts, where each link is a child and its parent.
+// Like `parents_first` for numbered parts, where each link is a child and its parent.
 fn sort(count: Size, links: [(Int, Int)]) -> List<u32> {
   proved require every link in links { 0 <= link.0 < count and 0 <= link.1 < count }
   claim if succeeds {
@@ -50,8 +66,8 @@ fn sort(count: Size, links: [(Int, Int)]) -> List<u32> {
   }
 
   claim if succeeds {
-    every link in links {
-      any node in result { node == link.0 }
+    every each in 0..count {
+      any node in result { node == each }
     }
   }
 
@@ -67,16 +83,17 @@ fn sort(count: Size, links: [(Int, Int)]) -> List<u32> {
 
   upward = Graph.from_edges(count, links) else panic("a bill has at most 2^30 parts and edges")
   order = upward.reverse_toposort()
-  prove every link in links {
-    any node in order { node == link.0 }
+  prove every each in 0..count {
+    any node in order { node == each }
   } by {
-    prove 0 <= link.0 < upward.node_count
+    prove 0 <= each < upward.node_count
   }
 
   order
 }
 
 fn mentioned<Part: Key + Copy + Owned>(edges: [Edge<Part>], loose_parts: [Part]) -> Set<Part> {
+  claim every part: Part { result.has(part) == is_named(part, edges, loose_parts) }
   claim every edge in edges { result.has(edge.parent) and result.has(edge.child) }
 
   var parts = Set<Part>()
