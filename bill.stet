@@ -4,6 +4,7 @@ part planning, where_used
 
 import ./edges { Edge, is_named, parents_first }
 import ./fraction { Fraction, total, total_grows }
+import ./loops { is_loop, leads_on }
 import ./netting { Supply, does_no_harm, follows_rules, supply_for }
 import ./quantities { Loop, UnknownPart }
 import ./quantity { Quantity }
@@ -21,6 +22,13 @@ pub type Bill<Part: Key + Copy + Owned> { pub readonly parents: Map<Part, Map<Pa
 // Makes a bill from edges in any order. Those with the same parent and child add up. `loose_parts`
 // names any parts that should be in the bill even if no edge mentions them.
 pub fn Bill.new(edges: [Edge<Part>], loose_parts: [Part] = []) -> Bill<Part> fails Loop<Part> {
+  // Every loop is refused, and every refusal shows a real loop, with no part in it twice.
+  claim every parts: List<Part> {
+    if is_loop(parts, edges) { fails }
+  }
+
+  claim if fails Loop { parts } { is_loop(parts, edges) and parts.all_distinct(part => part) }
+
   // The bill says just what the edges do.
   claim if succeeds {
     every part: Part { result.has(part) == is_named(part, edges, loose_parts) }
@@ -60,6 +68,10 @@ pub fn Bill.new(edges: [Edge<Part>], loose_parts: [Part] = []) -> Bill<Part> fai
     prove every child, uses in parents { matches(uses, edges[..at + 1], child) } by {
       still_matches(before[child], uses, edges[..at], edge, child)
     }
+  }
+
+  prove every parts: List<Part> { not is_loop(parts, edges) } by {
+    order_rules_out_loop(parents, edges, parts)
   }
 
   Bill { parents }
@@ -116,5 +128,21 @@ proof fn still_matches<Part: Key>(
     } else {
       prove listed(edges + [edge], parent, child) == listed(edges, parent, child)
     }
+  }
+}
+
+// Each step of a loop would lead to a later part, so it could never get back to the first.
+proof fn order_rules_out_loop<Part: Key, V>(map: Map<Part, V>, edges: [Edge<Part>], parts: [Part]) {
+  require every edge in edges { comes_before(map, edge.parent, edge.child) }
+
+  claim not is_loop(parts, edges)
+
+  if is_loop(parts, edges) {
+    prove every i in 1..parts.size { comes_before(map, parts[i - 1], parts[i]) } by {
+      prove leads_on(parts, i - 1, edges)
+    }
+
+    prove every i in 1..parts.size { comes_before(map, parts[0], parts[i]) }
+    prove leads_on(parts, parts.size - 1, edges)
   }
 }

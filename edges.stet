@@ -1,6 +1,7 @@
 // Puts the parts of a list of edges in order, or finds the loop that makes that impossible.
 
 import graph { Graph }
+import ./loops { is_loop, is_simple_loop }
 import ./quantities { Loop }
 import ./quantity { Quantity }
 
@@ -16,6 +17,10 @@ pub fn parents_first<Part: Key + Copy + Owned>(
   edges: [Edge<Part>],
   loose_parts: [Part],
 ) -> List<Part> fails Loop<Part> {
+  claim if fails Loop { parts: shown } {
+    is_loop(shown, edges) and shown.all_distinct(part => part)
+  }
+
   claim if succeeds {
     every part: Part { result.has(part) == is_named(part, edges, loose_parts) }
   }
@@ -38,7 +43,13 @@ pub fn parents_first<Part: Key + Copy + Owned>(
   // The sort takes a part's parents in the order of their links, which has to be that of their
   // first mention.
   links.sort_by_int(link => link.1)
-  order = sort(parts.size, links) catch cycle { fail loop_of(cycle, parts) }
+  order = sort(parts.size, links) catch cycle {
+    // The library doesn't prove its cycles, so this one is checked before anyone is shown it.
+    found = loop_of(cycle, parts)
+    if not is_simple_loop(found.parts, edges) { panic("a cycle is a loop of the edges") }
+    fail found
+  }
+
   names: List<Part> = order.map(node => parts.key_at(node))
   prove every part: Part { names.has(part) == parts.has(part) } by {
     if parts.position(part) is some(at) {

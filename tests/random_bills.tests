@@ -1,7 +1,7 @@
 // Compares bills of up to 40 parts with slow models, written from NOTES.md. The five parts of
 // model.tests are too few for a long answer, or for many parts that are out of order.
 
-import quantities { Bill, Edge, Quantity, Request }
+import quantities { Bill, Edge, Loop, Quantity, Request }
 import random
 
 const part_count = 40
@@ -58,4 +58,24 @@ test "a plan lists parts by first mention, with parents moved ahead" (seed: Int)
   var request = Request<Int>()
   for part in rng.sample(order, order.size / 2) { request.add_demand(part, Quantity(1)) }
   expect bill.plan(request).keys() == order
+}
+
+// A refusal is proved to show a real loop, but not that `Bill.new` gets that far without a panic.
+test "an edge back up a path is refused, with a loop through that edge" (seed: Int) {
+  var rng = random.new(seed)
+  var edges = random_edges(edit rng)
+  top = rng.below(part_count)
+  var bottom = top
+  while rng.choice(edges.filter(edge => edge.parent == bottom)) is some(edge) {
+    bottom = edge.child
+  }
+
+  back = Edge<Int> { parent: bottom, child: top, quantity: Quantity(rng.below(2)) }
+  edges.insert(rng.below(edges.size + 1), back)
+  _ = Bill.new(edges) catch Loop { parts } {
+    expect parts.find(bottom) is some(at) and parts[(at + 1) % parts.size] == top
+    return
+  }
+
+  panic("the loop wasn't refused")
 }
