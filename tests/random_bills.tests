@@ -79,3 +79,30 @@ test "an edge back up a path is refused, with a loop through that edge" (seed: I
 
   panic("the loop wasn't refused")
 }
+
+// Follows every path upward by itself, and adds its product to each part that it reaches.
+fn trace_up(edit found: Map<Int, Quantity>, edges: [Edge<Int>], part: Int, inside: Quantity) {
+  for edge in edges {
+    if edge.child != part { continue }
+    by_this_path = inside.mul(edge.quantity)
+    found[edge.parent] = (found.get(edge.parent) else Quantity(0)).add(by_this_path)
+    trace_up(edit found, edges, edge.parent, by_this_path)
+  }
+}
+
+test "where_used agrees with following every path, and lists parents later" (seed: Int) {
+  var rng = random.new(seed)
+  edges = random_edges(edit rng)
+  bill = Bill.new(edges)
+  for part in bill.parents.keys() {
+    var expected = Map<Int, Quantity>()
+    trace_up(edit expected, edges, part, Quantity(1))
+    containers = bill.where_used(part)
+    expect containers == expected
+    for edge in edges {
+      if containers.position(edge.child) is some(at) {
+        expect containers.position(edge.parent) is some(later) and at < later
+      }
+    }
+  }
+}

@@ -38,3 +38,19 @@ test "a chain may be very deep, and so may a loop" {
 
   panic("the loop wasn't refused")
 }
+
+test "a part may have very many parents, each of which needs a fraction of it" {
+  count = 50_000
+  var edges = List<Edge<Int>>(), request = Request<Int>()
+  for parent in 1..=count {
+    edges.push(Edge { parent, child: 0, quantity: Quantity(parent, 7) })
+    request.add_demand(parent, Quantity(1))
+  }
+
+  bill = Bill.new(edges)
+  line = bill.plan(request)[0]
+  expect line.contributions.size == count and line.gross == Quantity(count * (count + 1), 14)
+  containers = bill.where_used(0)
+  expect containers.size == count
+  expect containers.all((parent, quantity) => quantity == Quantity(parent, 7))
+}
