@@ -1,9 +1,9 @@
 // A bill of materials: which parts go into which, and how many of each.
 
-part planning, where_used
+part planning, where_used, proofs/where_used
 
 import ./edges { Edge, is_named, parents_first }
-import ./fraction { Fraction, total, total_grows }
+import ./fraction { Fraction, same_sum, total, total_grows, whole }
 import ./loops { is_loop, leads_on }
 import ./netting { Supply, does_no_harm, follows_rules, supply_for }
 import ./quantities { Loop, UnknownPart }

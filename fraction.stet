@@ -60,6 +60,13 @@ pub proof fn same_order(a: Fraction, like_a: Fraction, b: Fraction) {
   claim a.is_below(b) == like_a.is_below(b) and b.is_below(a) == b.is_below(like_a)
 }
 
+// Equal fractions can stand in for each other in a sum.
+pub proof fn same_sum(sum: Fraction, a: Fraction, like_a: Fraction, b: Fraction, like_b: Fraction) {
+  require a.bottom > 0, b.bottom > 0, a.equals(like_a), b.equals(like_b), sum.equals(a.plus(b))
+
+  claim sum.equals(like_a.plus(like_b))
+}
+
 // Rounding up the number of steps rounds up the fraction.
 pub proof fn rounds_up(rounded: Fraction, count: Whole, exact: Fraction, step: Fraction) {
   spec multiple = whole(count.number).times(step)
