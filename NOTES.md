@@ -20,4 +20,4 @@
 - Parts are listed in the order that the edges first mention them, and then the loose parts, except that a part's parents are moved ahead of it. Those keep the order of their first mention too, each with its own parents moved ahead of it.
 - `where_used` lists a part before its own parents, and doesn't list the part that was asked about.
 - A new batch size for a part replaces the earlier one.
-- JSON holds a quantity as its text, and may also give one as a plain number.
+- JSON holds a quantity as its text, and may also give one as a plain number, with no sign or exponent.

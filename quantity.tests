@@ -88,6 +88,10 @@ test "JSON holds a quantity as its text" {
   expect json.decode<Quantity>("0.1") == Quantity(1, 10)
 }
 
+test "a JSON number with a sign or an exponent is refused" {
+  expect json.try_decode<Quantity>(each("-1", "1e3", "1E-2")) is none
+}
+
 test "to_fixed rounds as it's told" {
   expect Quantity(2, 3).to_fixed(2, :half_up) == "0.67"
   expect Quantity(2, 3).to_fixed(2, :down) == "0.66"
