@@ -6,6 +6,7 @@ part quantity_text
 import big { Nat }
 import system
 import ./fraction { Fraction, Whole, whole }
+import ./lowest_terms { cancels_fully, is_library_gcd_right, is_lowest, lowest_is_unique }
 
 pub type Count = Int where it >= 0
 pub type Divisor = Int where it >= 1
@@ -13,8 +14,20 @@ pub type Divisor = Int where it >= 1
 // It's kept in lowest terms, so == compares values.
 pub type Quantity { pub readonly numerator: Nat, pub readonly denominator: Nat }
   where not denominator.is_zero()
+  claim if is_library_gcd_right() {
+    is_lowest(Fraction { top: @numerator.value(), bottom: @denominator.value() })
+  }
 
 pub Quantity is Equal
+
+// Two quantities are == just when they're the same amount, however they were reached.
+pub proof fn equal_by_value(a: Quantity, b: Quantity) {
+  claim if is_library_gcd_right() { (a == b) == a.value().equals(b.value()) }
+
+  lowest_is_unique(a.value(), b.value())
+  a.numerator.equals_by_value(b.numerator)
+  a.denominator.equals_by_value(b.denominator)
+}
 
 // The quantity as a fraction, for use in claims.
 pub spec fn Quantity.value(self) -> Fraction {
@@ -46,10 +59,28 @@ pub fn Quantity.is_zero(self) -> Bool {
   @numerator.is_zero()
 }
 
-pub fn Quantity.is_whole(self) -> Bool { @denominator.to_u64() == 1 }
+pub fn Quantity.is_whole(self) -> Bool {
+  claim if is_library_gcd_right() { result == (@value().top % @value().bottom == 0) }
+
+  @denominator.to_u64() == 1
+}
 
 // Returns none if the quantity isn't whole, or is too large for an Int.
 pub fn Quantity.to_int(self) -> Int? {
+  claim if result is some(n) { @value().equals(whole(n)) }
+  claim if is_library_gcd_right() {
+    every n: Count {
+      if @value().equals(whole(n)) { result == n }
+    }
+  } by {
+    prove every n: Count {
+      if @value().equals(whole(n)) { @value() == whole(n) }
+    } by {
+      prove is_lowest(whole(n))
+      lowest_is_unique(@value(), whole(n))
+    }
+  }
+
   if @is_whole() { Int.of(try @numerator.to_u64()) } else { none }
 }
 
@@ -127,7 +158,10 @@ fn reduced(take numerator: Nat, take denominator: Nat) -> Quantity {
   // Most quantities are whole, and this spares them the gcd.
   if denominator.to_u64() == 1 { return Quantity { numerator, denominator } }
   common = numerator.gcd(denominator)
-  Quantity { numerator: cancel(numerator, common), denominator: cancel(denominator, common) }
+  top = cancel(numerator, common)
+  bottom = cancel(denominator, common)
+  proof cancels_fully(Fraction { top: top.value(), bottom: bottom.value() }, common.value())
+  Quantity { numerator: top, denominator: bottom }
 }
 
 // The library's gcd isn't proved, so this checks that it leaves no remainder.
