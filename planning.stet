@@ -22,6 +22,11 @@ pub fn Bill.plan(self, request: Request<Part>) -> Plan<Part> fails UnknownPart<P
     == (knows_all(self, request.demand)
       and knows_all(self, request.stock)
       and knows_all(self, request.batch_sizes))
+  claim if fails UnknownPart { part } {
+    not @has(part)
+      and (request.demand.has(part) or request.stock.has(part) or request.batch_sizes.has(part))
+  }
+
   claim if succeeds { result.keys() == @parents.keys() }
   claim if succeeds {
     every part, line in result { adds_up(line, request.demand.get(part)) }
@@ -58,6 +63,7 @@ pub fn Bill.plan(self, request: Request<Part>) -> Plan<Part> fails UnknownPart<P
 fn refuse_unknown<Part: Key + Copy + Owned, V>(bill: Bill<Part>, named: Map<Part, V>)
     fails UnknownPart<Part> {
   claim succeeds == knows_all(bill, named)
+  claim if fails UnknownPart { part } { named.has(part) and not bill.has(part) }
 
   for part, _ in named {
     if not bill.has(part) { fail UnknownPart<Part> { part } }
