@@ -138,10 +138,9 @@ proof fn order_rules_out_loop<Part: Key, V>(map: Map<Part, V>, edges: [Edge<Part
   claim not is_loop(parts, edges)
 
   if is_loop(parts, edges) {
-    prove every i in 1..parts.size { comes_before(map, parts[i - 1], parts[i]) } by {
-      prove leads_on(parts, i - 1, edges)
-    }
+    prove every i in 1..parts.size { comes_before(map, parts[i - 1], parts[i]) }
 
+    // So the last part comes after the first, and yet it has to lead back there.
     prove every i in 1..parts.size { comes_before(map, parts[0], parts[i]) }
     prove leads_on(parts, parts.size - 1, edges)
   }

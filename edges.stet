@@ -93,14 +93,7 @@ fn sort(count: Size, links: [(Int, Int)]) -> List<u32> {
   }
 
   upward = Graph.from_edges(count, links) else panic("a bill has at most 2^30 parts and edges")
-  order = upward.reverse_toposort()
-  prove every each in 0..count {
-    any node in order { node == each }
-  } by {
-    prove 0 <= each < upward.node_count
-  }
-
-  order
+  upward.reverse_toposort()
 }
 
 fn mentioned<Part: Key + Copy + Owned>(edges: [Edge<Part>], loose_parts: [Part]) -> Set<Part> {

@@ -76,7 +76,4 @@ pub proof fn rounds_up(rounded: Fraction, count: Whole, exact: Fraction, step: F
   require (count.number - 1) * divisor < exact.top * step.bottom <= count.number * divisor
 
   claim rounded.is_rounded_up(exact, step)
-
-  fewer = whole(count.number - 1).times(step)
-  prove rounded.minus(step).equals(fewer)
 }

@@ -72,13 +72,6 @@ pub fn Quantity.to_int(self) -> Int? {
     every n: Count {
       if @value().equals(whole(n)) { result == n }
     }
-  } by {
-    prove every n: Count {
-      if @value().equals(whole(n)) { @value() == whole(n) }
-    } by {
-      prove is_lowest(whole(n))
-      lowest_is_unique(@value(), whole(n))
-    }
   }
 
   if @is_whole() { Int.of(try @numerator.to_u64()) } else { none }

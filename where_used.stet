@@ -38,9 +38,13 @@ pub fn Bill.where_used(self, part: Part) -> Map<Part, Quantity> fails UnknownPar
     decreases last_visited
     invariant 0 <= last_visited <= @parents.size
     invariant is_queue_of(waiting, totals, @parents, last_visited)
+
+    // The totals are those of the routes through the parts that have been visited.
     invariant totals.get(part) is some(one) and one.value().equals(whole(1))
     invariant has_amounts(totals, @parents, part, last_visited)
     invariant every each, _ in totals { @parents.position(each) is some(i) and i <= start }
+
+    // The containers are the visited parts, each with its final total.
     invariant every each, amount in containers {
       totals.get(each) == amount
         and @parents.position(each) is some(i)

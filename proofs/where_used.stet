@@ -48,10 +48,9 @@ proof fn skip_unused<Part: Key>(
 
   if from < to {
     skip_unused(totals, parents, part, from + 1, to)
+
+    // This part has no total, so it has no route of its own to add to its parents'.
     prove amount_in(parents.key_at(from), part, parents, from + 1) is none
-    prove every container: Part {
-      amount_in(container, part, parents, from) == amount_in(container, part, parents, from + 1)
-    }
   }
 }
 
@@ -84,19 +83,12 @@ proof fn passed_up<Part: Key>(
     amount_in(child, part, parents, at + 1) else whole(0)
   }
 
-  prove before[child].value().equals(exact) and exact.bottom > 0
-  prove child == part or amount_in(child, part, parents, at + 1) is not none
   prove every each: Part {
     each == part or is_amount(after.get(each), amount_in(each, part, parents, at))
   } by {
     by_others = amount_in(each, part, parents, at + 1)
     if each != part and parents.value_at(at).get(each) is some(per_unit) {
-      prove amount_in(each, part, parents, at)
-        == (by_others else whole(0)).plus(exact.times(per_unit.value()))
       gains_a_route(before.get(each), after.get(each), by_others, before[child], exact, per_unit)
-    } else if each != part {
-      prove amount_in(each, part, parents, at) == by_others
-      prove after.get(each) == before.get(each)
     }
   }
 }
@@ -114,8 +106,6 @@ proof fn gains_a_route(
   require is_amount(before, by_others), has_gained(before, after, inside, per_unit)
 
   claim is_amount(after, (by_others else whole(0)).plus(exact.times(per_unit.value())))
-
-  prove inside.value().times(per_unit.value()).equals(exact.times(per_unit.value()))
 
   if after is some(sum) {
     same_sum(
@@ -146,15 +136,4 @@ proof fn popped<Part: Key>(
   claim 0 <= at < end and totals.has(parents.key_at(at))
   claim every i in at + 1..end { not totals.has(parents.key_at(i)) }
   claim is_queue_of(after, totals, parents, at)
-
-  prove before.items().count_of(at) > 0
-  prove every i in at + 1..end { not totals.has(parents.key_at(i)) } by {
-    prove before.items().count_of(i) == 0
-  }
-
-  prove every i: Int {
-    before.items().count_of(i) == after.items().count_of(i) + if i == at { 1 } else { 0 }
-  } by {
-    permutation_count_of(after.items() + [at], before.items(), i)
-  }
 }
