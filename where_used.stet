@@ -94,31 +94,21 @@ fn queue_parents<Part: Key + Copy + Owned>(
 ) {
   proved require 0 <= at < bill.parents.size and is_queue_of(waiting, totals, bill.parents, at)
 
-  spec used_in = bill.parents.value_at(at)
+  spec parts = bill.parents.keys()
 
   claim is_heap(waiting.items(), is_later)
   claim every i: Int {
-    waiting.items().count_of(i)
-      == if 0 <= i < at
-          and (totals.has(bill.parents.key_at(i)) or used_in.has(bill.parents.key_at(i))) {
-            1
-          } else {
-            0
-          }
+    is_due = 0 <= i < at and (totals.has(parts[i]) or bill.parents.value_at(at).has(parts[i]))
+    is_queued_if(waiting, i, is_due)
   }
 
   uses = bill.parents.value_at(at)
   for parent, _ in uses {
     invariant is_heap(waiting.items(), is_later)
     invariant every i: Int {
-      waiting.items().count_of(i)
-        == if 0 <= i < at
-            and (totals.has(bill.parents.key_at(i))
-              or (uses.has(bill.parents.key_at(i)) and not _rest.has(bill.parents.key_at(i)))) {
-                1
-              } else {
-                0
-              }
+      is_due =
+        0 <= i < at and (totals.has(parts[i]) or (uses.has(parts[i]) and not _rest.has(parts[i])))
+      is_queued_if(waiting, i, is_due)
     }
 
     if not totals.has(parent) {

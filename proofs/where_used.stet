@@ -10,9 +10,12 @@ spec fn is_queue_of<Part: Key>(
   end: Int,
 ) -> Bool {
   is_heap(waiting.items(), is_later) and every i: Int {
-    waiting.items().count_of(i)
-      == if 0 <= i < min(end, parents.size) and totals.has(parents.key_at(i)) { 1 } else { 0 }
+    is_queued_if(waiting, i, 0 <= i < min(end, parents.size) and totals.has(parents.key_at(i)))
   }
+}
+
+spec fn is_queued_if(waiting: Heap<Int>, at: Int, is_due: Bool) -> Bool {
+  waiting.items().count_of(at) == if is_due { 1 } else { 0 }
 }
 
 // Whether a total has grown by what it gets through one child, if it's a parent of that child.
