@@ -33,7 +33,7 @@ pub fn Bill.where_used(self, part: Part) -> Map<Part, Quantity> fails UnknownPar
 
   // Taking the bill's latest part first means that a total is complete before it's passed up, so
   // no part is visited twice.
-  spec var last_visited = @parents.size
+  var last_visited = @parents.size
   loop {
     decreases last_visited
     invariant 0 <= last_visited <= @parents.size
@@ -66,16 +66,22 @@ pub fn Bill.where_used(self, part: Part) -> Map<Part, Quantity> fails UnknownPar
     spec queued = waiting
     at = waiting.pop(is_later) else break
     proof popped(queued, waiting, at, totals, @parents, last_visited)
+    prove 0 <= at < last_visited and totals.has(@parents.key_at(at))
+
+    // The proof rules out both of these panics. But an importer's release has to show that the
+    // indexes are safe for its own type of part, and these spare it that whole proof.
+    if not 0 <= at < last_visited { panic("a parent comes before its child in the bill") }
     child = @parents.key_at(at)
-    inside = totals[child]
+    inside = totals.get(child) else panic("a queued part has a total")
     proof skip_unused(totals, @parents, part, at + 1, last_visited)
-    spec last_visited = at
+    last_visited = at
     spec before = totals
     if at != start { containers[child] = inside }
 
     // Its parents are all further up, so no total that's been used is changed.
     prove every each, _ in @parents.value_at(at) { @parents.position(each) is some(i) and i < at }
     prove not @parents.value_at(at).has(part)
+    prove is_queue_of(waiting, totals, @parents, at)
     queue_parents(edit waiting, totals, self, at)
     pass_up(edit totals, @parents.value_at(at), inside)
     proof passed_up(before, totals, @parents, part, at)
@@ -92,27 +98,28 @@ fn queue_parents<Part: Key + Copy + Owned>(
   bill: Bill<Part>,
   at: Int,
 ) {
-  proved require 0 <= at < bill.parents.size and is_queue_of(waiting, totals, bill.parents, at)
+  require 0 <= at < bill.parents.size
 
   spec parts = bill.parents.keys()
+  spec was_in_order = is_queue_of(old waiting, totals, bill.parents, at)
 
-  claim is_heap(waiting.items(), is_later)
+  claim if was_in_order { is_heap(waiting.items(), is_later) }
   claim every i: Int {
     is_due = 0 <= i < at and (totals.has(parts[i]) or bill.parents.value_at(at).has(parts[i]))
-    is_queued_if(waiting, i, is_due)
+    if was_in_order { is_queued_if(waiting, i, is_due) }
   }
 
   uses = bill.parents.value_at(at)
   for parent, _ in uses {
-    invariant is_heap(waiting.items(), is_later)
+    invariant if was_in_order { is_heap(waiting.items(), is_later) }
     invariant every i: Int {
       is_due =
         0 <= i < at and (totals.has(parts[i]) or (uses.has(parts[i]) and not _rest.has(parts[i])))
-      is_queued_if(waiting, i, is_due)
+      if was_in_order { is_queued_if(waiting, i, is_due) }
     }
 
     if not totals.has(parent) {
-      waiting.push(bill.parents.position(parent) else never, is_later)
+      waiting.push(bill.parents.position(parent) else panic("a parent is in the bill"), is_later)
     }
   }
 }
