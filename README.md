@@ -66,20 +66,33 @@ A `Quantity` is a fraction of any size that's zero or more, such as `Quantity(3)
 A plan does one multiplication and one addition for each edge. With 100,000 parts, 950,000 edges and fractional quantities (test/large.stet), making the bill took 0.25 s and planning it 1 s, in 530 MB. Arithmetic slows as numbers get longer: a chain of 3,000 levels of 1.03 reaches 6,000 digits and takes 2 s. `Quantity.read` sets no limit on digits, so limit the length of any text from strangers. A bill holds up to 2^30 parts and 2^30 edges, and panics beyond that.
 
 ## What's proved
-The proofs are checked for parts that are Ints, and cover the calls that return.
-- A bill has the parts of every edge, and between any two parts it has just the total of the edges that were given. Every part comes after its parents, so no bill has a loop.
-- A plan has one line for each part, in that order. It's refused just when the request names an unknown part.
+The proofs are checked for parts that are Ints, and cover the calls that return or fail. They don't rule out a panic.
+
+**Bills and loops**
+- A bill has the parts of every edge and the loose parts, and no others. Between any two parts it has just the total of the edges that were given, and every part comes after its parents.
+- Edges that have a loop are always refused.
+- A refusal always shows a loop that's really in the edges, with no part in it twice, so nothing else is refused. The graph library doesn't prove the loop that it finds, so this is checked on every refusal, and a false loop would panic.
+
+**Plans**
+- A plan has one line for each part, in the bill's order. It's refused just when the request names an unknown part, and the refusal names such a part.
 - A part's gross demand is exactly its direct request plus its contributions. Each contribution is what's finally planned for that parent times the quantity for one unit, and no parent that needs any is missing.
 - Stock is taken once, from the whole gross demand, and the rest is rounded once, up to the nearest whole number of batches.
 - Stock plus what's planned always covers the demand. No more stock is used than there is, and no batch is planned that could be done without.
 - Adding demand or stock adds exactly that much to that part, and changes nothing else.
-- Adding, subtracting, multiplying, dividing, comparing and rounding up quantities are exact. That rests on one thing which is checked on every call: that a fraction's common factor leaves no remainder.
-- `where_used` ends, because it checks on every step that it has moved up the bill.
+
+**Where a part is used**
+- `where_used` lists everything that contains the part at any depth, and nothing else, with each before its own parents. Each quantity is exactly what expanding that container into a tree would give.
+- It always ends, and it's refused just when the part is unknown.
+
+**Quantities**
+- Adding, subtracting, multiplying, dividing, comparing and rounding up are exact, and so is any number that `to_int` returns. That rests on one thing which is checked on every call: that a fraction's common factor leaves no remainder.
+- If the gcd of the `big` library is right, which is only tested, then every quantity is in lowest terms. So `==` holds just for equal amounts, `is_whole` is true just for whole ones, and `to_int` returns every whole amount that fits.
 
 ## What's only tested
-- That a bill without a loop is accepted and has its loose parts and no others, and that a reported loop is really there.
-- The parts and quantities that `where_used` returns.
-- Reading, printing and converting quantities, and that they're in lowest terms, which `==` relies on.
-- That a bill may be 100,000 levels deep, or have 2^200 paths.
+- That `Bill.new` doesn't panic, which it would if the graph library reported a false loop.
+- That parts are listed by their first mention, apart from parents being moved ahead.
+- That the library's gcd is the greatest common factor, on numbers of up to thousands of bits.
+- Reading and printing quantities, `to_fixed` and JSON.
+- That the work follows the edges: a bill may be 100,000 levels deep, have a part with 50,000 parents, or have 2^200 paths.
 
-tests/model.tests compares plans, loops and `where_used` with a slow model that follows every path.
+tests/model.tests compares plans, loops and `where_used` on five parts with a slow model that follows every path. tests/random_bills.tests checks the order, loops and `where_used` on up to 40 parts. tests/long_numbers.tests builds long fractions whose lowest terms are known without a gcd. slow/importer.sh, which is run by hand, releases a program that imports the package with a record for its parts.
