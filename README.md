@@ -95,4 +95,4 @@ The proofs are checked for parts that are Ints, and cover the calls that return 
 - Reading and printing quantities, `to_fixed` and JSON.
 - That the work follows the edges: a bill may be 100,000 levels deep, have a part with 50,000 parents, or have 2^200 paths.
 
-tests/model.tests compares plans, loops and `where_used` on five parts with a slow model that follows every path. tests/random_bills.tests checks the order, loops and `where_used` on up to 40 parts. tests/long_numbers.tests builds long fractions whose lowest terms are known without a gcd. slow/importer.sh, which is run by hand, releases a program that imports the package with a record for its parts.
+tests/model.tests compares plans, loops and `where_used` on five parts with a slow model that follows every path. tests/random_bills.tests checks the order, loops and `where_used` on up to 40 parts. tests/long_numbers.tests builds long fractions whose lowest terms are known without a gcd. test/importer.sh releases a program that imports the package with five kinds of part, and checks that it needn't prove any of the package's claims.

@@ -64,7 +64,9 @@ pub fn Bill.new(edges: [Edge<Part>], loose_parts: [Part] = []) -> Bill<Part> fai
     invariant every child, uses in parents { matches(uses, edges[..at], child) }
 
     spec before = parents
+    if not parents.has(edge.child) { panic("every edge's child is in the bill") }
     tally.add(edit parents[edge.child], edge.parent, edge.quantity)
+    prove every part: Part { parents.position(part) == before.position(part) }
     prove every child, uses in parents { matches(uses, edges[..at + 1], child) } by {
       still_matches(before[child], uses, edges[..at], edge, child)
     }

@@ -101,7 +101,10 @@ fn mentioned<Part: Key + Copy + Owned>(edges: [Edge<Part>], loose_parts: [Part])
   claim every edge in edges { result.has(edge.parent) and result.has(edge.child) }
 
   var parts = Set<Part>()
-  for edge in edges {
+  for at, edge in edges {
+    // The prover finds this by itself for Ints, but not for every kind of part.
+    invariant every part: Part { parts.has(part) == is_named(part, edges[..at], []) }
+
     parts.add(edge.parent)
     parts.add(edge.child)
   }

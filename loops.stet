@@ -32,6 +32,7 @@ pub fn is_simple_loop<Part: Key + Copy + Owned>(parts: [Part], edges: [Edge<Part
     invariant every i in 0..parts.size { has_edge[i] == leads_on(parts, i, edges[..at]) }
 
     if places.get(edge.parent) is some(i) and edge.child == (parts.get(i + 1) else parts[0]) {
+      if i >= has_edge.size { panic("a part's place is in the list") }
       has_edge[i] = true
     }
   }

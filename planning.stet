@@ -88,7 +88,8 @@ fn contributions_of<Part: Key + Copy + Owned>(
       _rest.has(each) or is_product(contributions.get(each), settled[each].supply.planned, amount)
     }
 
-    planned = settled[parent].supply.planned
+    line = settled.get(parent) else panic("a parent is settled before its child")
+    planned = line.supply.planned
     needed = planned.mul(per_unit)
     prove is_product(if needed.is_zero() { none } else { needed }, planned, per_unit)
     if not needed.is_zero() { contributions[parent] = needed }

@@ -4,6 +4,8 @@ pub module
 
 part failures
 
+// An importer's release proves this again for its own kind of part, along with any claims that it
+// takes. So generic code checks an index itself, even where a claim shows that it's safe.
 must only panic explicitly
 
 import ./bill

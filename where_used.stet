@@ -68,8 +68,7 @@ pub fn Bill.where_used(self, part: Part) -> Map<Part, Quantity> fails UnknownPar
     proof popped(queued, waiting, at, totals, @parents, last_visited)
     prove 0 <= at < last_visited and totals.has(@parents.key_at(at))
 
-    // The proof rules out both of these panics. But an importer's release has to show that the
-    // indexes are safe for its own type of part, and these spare it that whole proof.
+    // The proof rules out both of these panics, and quantities.stet says why they're here.
     if not 0 <= at < last_visited { panic("a parent comes before its child in the bill") }
     child = @parents.key_at(at)
     inside = totals.get(child) else panic("a queued part has a total")
