@@ -2,6 +2,7 @@
 
 import big { Nat }
 import quantities { Bill, Edge, Loop, Quantity, Request }
+import random
 
 fn link(parent: Int, child: Int) -> Edge<Int> { Edge { parent, child, quantity: Quantity(1) } }
 
@@ -53,4 +54,17 @@ test "a part may have very many parents, each of which needs a fraction of it" {
   containers = bill.where_used(0)
   expect containers.size == count
   expect containers.all((parent, quantity) => quantity == Quantity(parent, 7))
+}
+
+test "a part's parents may all need it in different fractions" {
+  // These add up to count / (count + 1), but in this order the sums on the way are very long.
+  count = 50_000
+  var edges = List<Edge<Int>>(), request = Request<Int>(), rng = random.new(1)
+  for parent in 1..=count {
+    edges.push(Edge { parent, child: 0, quantity: Quantity(1, parent * (parent + 1)) })
+    request.add_demand(parent, Quantity(1))
+  }
+
+  rng.shuffle(edit edges)
+  expect Bill.new(edges).plan(request)[0].gross == Quantity(count, count + 1)
 }
