@@ -1,5 +1,7 @@
 // What lowest terms are, and why a fraction has only one such form. Nothing here is compiled.
 
+part proofs/coprime
+
 import big { Nat }
 import ./fraction { Fraction }
 

@@ -6,7 +6,10 @@ part quantity_text
 import big { Nat }
 import system
 import ./fraction { Fraction, Whole, whole }
-import ./lowest_terms { cancels_fully, is_library_gcd_right, is_lowest, lowest_is_unique }
+import ./lowest_terms {
+  cancels_fully, cross_cancels, inverse_is_lowest, is_library_gcd_right, is_lowest,
+  lowest_is_unique, only_shared_cancels, stays_lowest,
+}
 
 pub type Count = Int where it >= 0
 pub type Divisor = Int where it >= 1
@@ -89,8 +92,8 @@ pub fn Quantity.compare(self, other: Quantity) -> Int {
 pub fn Quantity.add(self, other: Quantity) -> Quantity {
   claim result.value().equals(@value().plus(other.value()))
 
-  numerator = @numerator.mul(other.denominator).add(other.numerator.mul(@denominator))
-  reduced(numerator, @denominator.mul(other.denominator))
+  both = align(self, other)
+  both.quantity_of(both.left.add(both.right))
 }
 
 // Returns none if the other is larger.
@@ -98,14 +101,22 @@ pub fn Quantity.checked_sub(self, other: Quantity) -> Quantity? {
   claim if result is some(rest) { rest.value().equals(@value().minus(other.value())) }
   claim (result is none) == @value().is_below(other.value())
 
-  numerator = try @numerator.mul(other.denominator).checked_sub(other.numerator.mul(@denominator))
-  reduced(numerator, @denominator.mul(other.denominator))
+  both = align(self, other)
+  both.quantity_of(try both.left.checked_sub(both.right))
 }
 
 pub fn Quantity.mul(self, other: Quantity) -> Quantity {
   claim result.value().equals(@value().times(other.value()))
 
-  reduced(@numerator.mul(other.numerator), @denominator.mul(other.denominator))
+  // Both are in lowest terms, so a numerator can only cancel against the other's denominator.
+  // Canceling first spares a slow gcd of two long numbers, if either quantity is short.
+  first = reduced(@numerator, other.denominator)
+  second = reduced(other.numerator, @denominator)
+  proof cross_cancels(@value(), other.value(), first.value(), second.value())
+  Quantity {
+    numerator: first.numerator.mul(second.numerator),
+    denominator: first.denominator.mul(second.denominator),
+  }
 }
 
 // Returns none if the divisor is zero.
@@ -113,7 +124,9 @@ pub fn Quantity.checked_div(self, divisor: Quantity) -> Quantity? {
   claim if result is some(share) { share.value().times(divisor.value()).equals(@value()) }
   claim (result is none) == divisor.is_zero()
 
-  Quantity.from_big(@numerator.mul(divisor.denominator), @denominator.mul(divisor.numerator))
+  if divisor.is_zero() { return none }
+  proof inverse_is_lowest(divisor.value())
+  @mul(Quantity { numerator: divisor.denominator, denominator: divisor.numerator })
 }
 
 // Returns the smallest whole multiple of `step` that's at least this much.
@@ -141,6 +154,60 @@ fn ceil_div(number: Nat, divisor: Nat) -> Nat {
   }
 }
 
+// Two quantities over their lowest common denominator, which is `shared` times `unshared`. Only
+// `shared`, the gcd of their denominators, can cancel against their sum or their difference. So
+// if either quantity is short, there's no need for a slow gcd of two long numbers.
+type Aligned { left: Nat, right: Nat, shared: Nat, unshared: Nat }
+
+spec fn Aligned.fraction_of(self, top: Int) -> Fraction {
+  Fraction { top, bottom: @shared.value() * @unshared.value() }
+}
+
+spec fn Aligned.cancels_only_shared(self, top: Int) -> Bool {
+  if is_library_gcd_right() and top >= 0 { is_lowest(Fraction { top, bottom: @unshared.value() }) }
+}
+
+fn align(a: Quantity, b: Quantity) -> Aligned {
+  claim result.shared.value() > 0 and result.unshared.value() > 0
+  claim result.fraction_of(result.left.value()).equals(a.value())
+  claim result.fraction_of(result.right.value()).equals(b.value())
+  claim result.cancels_only_shared(result.left.value() + result.right.value())
+  claim result.cancels_only_shared(result.left.value() - result.right.value())
+
+  shared = a.denominator.gcd(b.denominator)
+  only_a = cancel(a.denominator, shared)
+  only_b = cancel(b.denominator, shared)
+  proof {
+    only = Fraction { top: only_a.value(), bottom: only_b.value() }
+    cancels_fully(only, shared.value())
+    only_shared_cancels(a.value(), b.value(), shared.value(), only, 1)
+    only_shared_cancels(a.value(), b.value(), shared.value(), only, -1)
+  }
+
+  Aligned {
+    left: a.numerator.mul(only_b),
+    right: b.numerator.mul(only_a),
+    shared,
+    unshared: only_a.mul(only_b),
+  }
+}
+
+// Puts a sum or a difference of the two numerators over the common denominator, in lowest terms.
+fn Aligned.quantity_of(self, numerator: Nat) -> Quantity {
+  proved require @shared.value() > 0 and @unshared.value() > 0
+  proved require @cancels_only_shared(numerator.value())
+
+  claim result.value().equals(@fraction_of(numerator.value()))
+
+  part = reduced(numerator, @shared)
+  proof stays_lowest(
+    Fraction { top: numerator.value(), bottom: @shared.value() },
+    part.value(),
+    @unshared.value(),
+  )
+  Quantity { numerator: part.numerator, denominator: part.denominator.mul(@unshared) }
+}
+
 // Puts a fraction in lowest terms.
 fn reduced(take numerator: Nat, take denominator: Nat) -> Quantity {
   proved require denominator.value() > 0
@@ -161,6 +228,7 @@ fn reduced(take numerator: Nat, take denominator: Nat) -> Quantity {
 fn cancel(number: Nat, factor: Nat) -> Nat {
   claim result.value() * factor.value() == number.value() and factor.value() > 0
 
+  if factor.to_u64() == 1 { return number }
   division = number.div_rem(factor) else panic("the gcd of a fraction isn't zero")
   if not division.remainder.is_zero() { panic("a gcd divides both of its numbers") }
   division.quotient
