@@ -7,8 +7,8 @@ import big { Nat }
 import system
 import ./fraction { Fraction, Whole, whole }
 import ./lowest_terms {
-  cancels_fully, cross_cancels, inverse_is_lowest, is_library_gcd_right, is_lowest,
-  lowest_is_unique, only_shared_cancels, stays_lowest,
+  cancels_fully, cross_cancels, is_library_gcd_right, is_lowest, lowest_is_unique,
+  only_shared_cancels, stays_lowest,
 }
 
 pub type Count = Int where it >= 0
@@ -125,7 +125,6 @@ pub fn Quantity.checked_div(self, divisor: Quantity) -> Quantity? {
   claim (result is none) == divisor.is_zero()
 
   if divisor.is_zero() { return none }
-  proof inverse_is_lowest(divisor.value())
   @mul(Quantity { numerator: divisor.denominator, denominator: divisor.numerator })
 }
 

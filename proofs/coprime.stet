@@ -2,16 +2,6 @@
 
 part of lowest_terms
 
-pub proof fn inverse_is_lowest(fraction: Fraction) {
-  require fraction.top >= 0, fraction.bottom >= 0
-
-  claim if is_lowest(fraction) {
-    is_lowest(Fraction { top: fraction.bottom, bottom: fraction.top })
-  }
-
-  flips(fraction.top, fraction.bottom)
-}
-
 // A product is in lowest terms once each numerator is canceled against the other's denominator.
 pub proof fn cross_cancels(a: Fraction, b: Fraction, first: Fraction, second: Fraction) {
   require a.top >= 0, a.bottom > 0, b.top >= 0, b.bottom > 0
@@ -33,6 +23,7 @@ pub proof fn cross_cancels(a: Fraction, b: Fraction, first: Fraction, second: Fr
     product_is_coprime(first.top, first.bottom, second.bottom)
     product_is_coprime(second.top, first.bottom, second.bottom)
 
+    // Each top is coprime to the whole bottom, and so their product is too.
     bottom = first.bottom * second.bottom
     flips(first.top, bottom)
     flips(second.top, bottom)
@@ -54,12 +45,14 @@ pub proof fn only_shared_cancels(a: Fraction, b: Fraction, shared: Int, only: Fr
   }
 
   if is_lowest(a) and is_lowest(b) and is_lowest(only) and top >= 0 {
+    // Modulo a's own factor, `top` is `a.top * only.bottom`, which is coprime to it.
     factors_are_coprime(a.top, 1, only.top, shared)
     flips(a.top, only.top)
     product_is_coprime(only.top, a.top, only.bottom)
     left = weights_of(only.top, a.top * only.bottom)
     coprime_by_weights(top, only.top, left.second, left.first - sign * b.top * left.second)
 
+    // The same goes for b's own factor.
     factors_are_coprime(b.top, 1, only.bottom, shared)
     flips(b.top, only.bottom)
     flips(only.top, only.bottom)
@@ -72,6 +65,7 @@ pub proof fn only_shared_cancels(a: Fraction, b: Fraction, shared: Int, only: Fr
       right.first - sign * a.top * right.second,
     )
 
+    // So it's coprime to both together.
     product_is_coprime(top, only.top, only.bottom)
   }
 }
@@ -132,9 +126,6 @@ proof fn flips(a: Int, b: Int) {
   require a >= 0, b >= 0
 
   claim if gcd(a, b) == 1 { gcd(b, a) == 1 }
-
-  weights = weights_of(a, b)
-  if gcd(a, b) == 1 { coprime_by_weights(b, a, weights.second, weights.first) }
 }
 
 proof fn factors_are_coprime(a: Int, rest_of_a: Int, b: Int, rest_of_b: Int) {
