@@ -99,3 +99,21 @@ test "to_fixed rounds as it's told" {
   expect Quantity(5, 2).to_fixed(0, :half_even) == "2"
   expect Quantity(12).to_fixed(1, :down) == "12.0"
 }
+
+type Places = Int where 0 <= it <= 6
+
+// Checks the digits against the rounding of plain Ints.
+fn expect_rounded(top: Top, bottom: Bottom, places: Places, rounding: Round) {
+  scale = Int(10).pow(places)
+  rounded = top.mul_div(scale, bottom, rounding) else panic("a test's numbers are small")
+  decimals = if places == 0 { "" } else { ".{(rounded % scale).zero_pad(places)}" }
+  expect Quantity(top, bottom).to_fixed(places, rounding) == "{rounded / scale}{decimals}"
+}
+
+test "to_fixed agrees with rounding Ints" (top: Top, bottom: Bottom, places: Places) {
+  for rounding in Round.all { expect_rounded(top, bottom, places, rounding) }
+}
+
+test "to_fixed breaks a tie as it's told" {
+  expect_rounded(each(0..17), 8, each(0, 1, 2), each(Round.all))
+}

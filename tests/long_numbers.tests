@@ -101,3 +101,11 @@ test "long text that stands for a short quantity prints as that" {
   expect Quantity.read("3{zeros}/6{zeros}") is some(half) and "{half}" == "0.5"
   expect Quantity.read("12.{zeros}") is some(dozen) and "{dozen}" == "12" and dozen.to_int() == 12
 }
+
+test "a decimal of thousands of places is read and printed with none of them lost" {
+  places = each(300, 6_000)
+  made = over(Nat.from_u64(103).pow(places / 2), Nat.from_u64(100).pow(places / 2))
+  (units, decimals) = "{made}".cut('.')
+  expect decimals?.size == places and "{units}{decimals else ""}" == "{made.numerator}"
+  expect Quantity.read("{made}") == made
+}
