@@ -33,6 +33,11 @@ test "a part's gross demand is its direct request plus its parents' contribution
   expect listing(bolt.contributions) == "wheel 42, frame 50"
 }
 
+test "contributions are listed in the order of their first edges to the part" {
+  edges = "bike 2 wheel, wheel 2 bolt, bike 4 bolt, wheel 1 bolt"
+  expect listing(plan_of(edges, "want 1 bike")["bolt"].contributions) == "wheel 6, bike 4"
+}
+
 test "a parent that needs nothing isn't among the contributions" {
   expect listing(plan_of(bike, "want 1 bike, have 2 wheel")["bolt"].contributions) == "frame 5"
 }
