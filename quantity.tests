@@ -53,22 +53,8 @@ test "whole numbers, decimals and fractions are read" {
 }
 
 test "other text is refused" {
-  text = each(
-    "",
-    ".",
-    "-1",
-    "+1",
-    " 1",
-    "1,5",
-    "1e3",
-    "1.2.3",
-    "1/0",
-    "1/",
-    "/2",
-    "1/2/3",
-    "1 1/2",
-    "0.5/2",
-  )
+  text =
+    each("", ".", "-1", "+1", " 1", "1,5", "1.2.3", "1/0", "1/", "/2", "1/2/3", "1 1/2", "0.5/2")
   expect Quantity.read(text) is none
 }
 
@@ -88,8 +74,8 @@ test "JSON holds a quantity as its text" {
   expect json.decode<Quantity>("0.1") == Quantity(1, 10)
 }
 
-test "a JSON number with a sign or an exponent is refused" {
-  expect json.try_decode<Quantity>(each("-1", "1e3", "1E-2")) is none
+test "a JSON number with a sign before it is refused" {
+  expect json.try_decode<Quantity>(each("-1", "-1e3", "-1E-2")) is none
 }
 
 test "to_fixed rounds as it's told" {

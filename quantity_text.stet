@@ -2,6 +2,11 @@
 
 part of quantity
 
+// This covers every 64-bit float. With no limit, "1e999999999" would ask for a billion digits.
+type Exponent = Int where -400 <= it <= 400
+
+const exponent_marks = ascii_set("eE")
+
 pub Quantity is Shown, FromText {
   is_number = true  // JSON may give it as a number, too.
   misfit = "must be a quantity, such as 12, 0.25 or 1/3"
@@ -18,16 +23,19 @@ pub Quantity is Shown, FromText {
     @to_fixed(places, :down).trim_end_chars("0")
   }
 
-  // Reads "12", "0.25", ".25" or "1/3". Returns none for anything else, such as a sign, a space or
-  // a comma, which is a decimal point in some countries and groups thousands in others.
+  // Reads "12", "0.25", ".25", "5e-05" or "1/3". Returns none for anything else, such as a leading
+  // sign, a space or a comma, which is a decimal point in some countries and groups thousands in
+  // others.
   fn read(text: Str) -> Quantity? {
     if text.cut('/') is (top, some(bottom)) {
       return Quantity.from_big(try read_digits(top), try read_digits(bottom))
     }
 
-    (units, after_point) = text.cut('.')
-    decimals = after_point else ""
-    Quantity.from_big(try read_digits("{units}{decimals}"), ten_to_the(decimals.size))
+    mark = text.bytes.find_in(exponent_marks) else return read_decimal(text)
+
+    // The exponent comes first, so that a bad one is refused at once, even after a long number.
+    exponent = try read_exponent(text[mark + 1..])
+    (try read_decimal(text[..mark])).mul(power_of_ten(exponent))
   }
 }
 
@@ -39,6 +47,20 @@ pub fn Quantity.to_fixed(self, places: Size, rounding: Round) -> Text {
   digits = rounded.decimal().pad_start(places + 1, '0')
   if places == 0 { return digits }
   "{digits.first_bytes(digits.size - places)}.{digits.last_bytes(places)}"
+}
+
+// Reads a whole number or a decimal.
+fn read_decimal(text: Str) -> Quantity? {
+  (units, after_point) = text.cut('.')
+  decimals = after_point else ""
+  Quantity.from_big(try read_digits("{units}{decimals}"), ten_to_the(decimals.size))
+}
+
+// Reads an optional sign and then digits, which may have any number of leading zeros.
+fn read_exponent(text: Str) -> Exponent? { Exponent.of(try text.to_int()) }
+
+fn power_of_ten(exponent: Exponent) -> Quantity {
+  reduced(ten_to_the(max(exponent, 0)), ten_to_the(max(-exponent, 0)))
 }
 
 // A quantity has no upper limit, so whatever was written has to be readable.
