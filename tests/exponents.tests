@@ -96,3 +96,103 @@ test "a plan is exact with quantities that have exponents" {
   expect solder.gross == amount("1.5") and solder.supply.net == amount("1.3")
   expect solder.supply.planned == amount("1.5") and solder.supply.left_over == amount("0.2")
 }
+
+type Digit = Int where 0 <= it <= 9
+type Exponent = Int where -400 <= it <= 400
+
+fn spelled(digits: [Digit]) -> Text { digits.map(digit => "{digit}").join("") }
+
+// Writes a number out in full as one would by hand, by moving its point, with no arithmetic.
+fn in_full(units: Str, decimals: Str, exponent: Exponent) -> Text {
+  zeros = "0".repeat(exponent.abs())
+  digits = "{zeros}{units}{decimals}{zeros}"
+  point = zeros.size + units.size + exponent
+  "{digits[..point]}.{digits[point..]}"
+}
+
+test in_full {
+  "12", "5", 3  => "00012500.0"
+  "12", "5", -3 => "00.0125000"
+}
+
+test "every exponent gives the quantity that's written out in full" {
+  for exponent in -400..=400 {
+    full = amount(in_full("62", "50", exponent))
+    expect amount("62.50e{exponent}") == full
+    expect json.decode<Quantity>("62.50e{exponent}") == full
+    expect amount("{full}") == full and not "{full}".lower_ascii().has('e')
+  }
+}
+
+test "any number gives the quantity that's written out in full" (
+  before: [Digit],
+  after: [Digit],
+  exponent: Exponent,
+  width: u8,
+) {
+  (units, decimals) = (spelled(before), spelled(after))
+  point = if decimals.is_empty() { each("", ".") } else { "." }
+  sign = if exponent < 0 { "-" } else { each("", "+") }
+  written = "{units}{point}{decimals}{each("e", "E")}{sign}{exponent.abs().zero_pad(width)}"
+  if units.is_empty() and decimals.is_empty() { return expect_refused(written) }
+
+  full = amount(in_full(units, decimals, exponent))
+  expect amount(written) == full
+  expect json.decode<Quantity>(json.quote(written)) == full
+}
+
+test "a number of thousands of digits may have an exponent" {
+  (units, decimals) = ("7".repeat(6_000), "3".repeat(6_000))
+  exponent = each(-400, 400)
+  expect amount("{units}.{decimals}e{exponent}") == amount(in_full(units, decimals, exponent))
+}
+
+test "the limit is on the exponent as it's written, and not on the amount" {
+  expect amount("0.{"0".repeat(400)}1e400") == Quantity(1, 10)
+  expect reprinted("1000e400") == "1" + "0".repeat(403)
+  expect_refused(each("0.001e401", "1000e-401"))
+}
+
+test "a float's extremes are read exactly from JSON" {
+  expect json.decode<Quantity>("5e-324") == amount(in_full("5", "", -324))
+  expect json.decode<Quantity>("1.7976931348623157e+308")
+    == amount(in_full("1", "7976931348623157", 308))
+}
+
+data Row is json.Json { part: Text, quantity: Quantity }
+
+test "a file's rows may have exponents, however the file is read" {
+  file = `[{"quantity":1.2345678901234567e-05,"part":"solder"},{"part":"tin","quantity":1E+400}]`
+  expected = [amount("0.000012345678901234567"), amount("1" + "0".repeat(400))]
+  expect json.decode<List<Row>>(file).map(row => row.quantity) == expected
+  expect json.parse(file).root().decode<List<Row>>().map(row => row.quantity) == expected
+  tree = json.parse(file).root().tree()
+  expect tree.root().decode<List<Row>>().map(row => row.quantity) == expected
+}
+
+// Says whether a text has the form of a quantity, going by README.md and not by the code.
+fn is_quantity(text: Str) -> Bool {
+  if text.cut('/') is (top, some(bottom)) {
+    return is_digits(top) and is_digits(bottom) and not bottom.trim_chars("0").is_empty()
+  }
+
+  lower = text.lower_ascii()
+  (number, exponent) = lower.cut('e')
+  if number.count(".") > 1 or not is_digits(number.replace(".", "")) { return false }
+  signed = exponent else return true
+  digits = signed.strip_prefix("+") else signed.strip_prefix("-") else signed
+  significant = digits.trim_start_chars("0")
+  is_digits(digits) and (significant.size < 3 or (significant.size == 3 and significant <= "400"))
+}
+
+fn is_digits(text: Str) -> Bool {
+  not text.is_empty() and text.bytes.all(byte => byte.is_digit())
+}
+
+test "every text of up to five characters is read just if it has the form of a quantity" {
+  var texts: List<Text> = [""]
+  for _ in 0..5 {
+    texts = texts.flat_map(start => "04.eE+-/ ".char_list().map(next => "{start}{next}"))
+    expect texts.filter(text => (Quantity.read(text) is not none) != is_quantity(text)) == []
+  }
+}
