@@ -65,7 +65,7 @@ A `Quantity` is a fraction of any size that's zero or more, such as `Quantity(3)
 A whole number or a decimal may have an exponent from -400 to 400, as in `5e-05`, `5.00E-05` or `2.5e+3`, and is then exactly that number times that power of ten. Any other exponent is refused, and so is one in a fraction. JSON may give a quantity as a string or as a number, with the same rules. What's printed or written to JSON never has an exponent.
 
 ## Size and speed
-A plan does one multiplication and one addition for each edge. With 100,000 parts, 950,000 edges and fractional quantities (test/large.stet), making the bill took 0.25 s and planning it 1 s, in 530 MB. Exact numbers can get long, and then each edge takes time and memory in proportion to their length. A part whose 50,000 parents all have different denominators takes 0.6 s. A chain of 3,000 levels of 1.03 reaches 6,000 digits and takes 0.06 s, and one of 20,000 levels takes 2 s and over 1 GB. Where two long fractions meet, the time can grow with the square of their length. `Quantity.read` sets no limit on digits, and nor does reading JSON, so limit the length of any text from strangers: a decimal of a million digits takes about 8 s. A bill holds up to 2^30 parts and 2^30 edges, and panics beyond that.
+A plan does one multiplication and one addition for each edge. With 100,000 parts, 950,000 edges and fractional quantities (test/large.stet), making the bill took 0.25 s and planning it 1 s, in 530 MB. Exact numbers can get long, and then each edge takes time and memory in proportion to their length. A part whose 50,000 parents all have different denominators takes 0.6 s. A chain of 3,000 levels of 1.03 reaches 6,000 digits and takes 0.06 s, and one of 20,000 levels takes 2 s and over 1 GB. Where two long fractions meet, the time can grow with the square of their length. An exponent adds at most 400 digits, but `Quantity.read` sets no limit on the digits that are written, and nor does reading JSON, so limit the length of any text from strangers: a decimal of a million digits takes about 8 s. A bill holds up to 2^30 parts and 2^30 edges, and panics beyond that.
 
 ## What's proved
 The proofs are checked for parts that are Ints, and cover the calls that return or fail. They don't rule out a panic.
@@ -88,15 +88,17 @@ The proofs are checked for parts that are Ints, and cover the calls that return 
 
 **Quantities**
 - Adding, subtracting, multiplying, dividing, comparing and rounding up are exact, and so is any number that `to_int` returns. That rests on one thing which is checked on every call: that a fraction's common factor leaves no remainder.
+- `Quantity.read` takes just the forms that are given above, and returns exactly the amount that's written. With an exponent from -400 to 400, that's the number times that power of ten, and any other exponent is refused.
 - If the gcd of the `big` library is right, which is only tested, then every quantity is in lowest terms. So `==` holds just for equal amounts, `is_whole` is true just for whole ones, and `to_int` returns every whole amount that fits.
 
 ## What's only tested
 - That `Bill.new` doesn't panic, which it would if the graph library reported a false loop.
 - That parts are listed by their first mention, apart from parents being moved ahead.
 - That the library's gcd is the greatest common factor, on numbers of up to thousands of bits.
-- Reading and printing quantities, `to_fixed` and JSON.
+- Printing quantities, that what's printed reads back, `to_fixed` and JSON.
+- That a short text can't make reading slow or make it panic, and that a bad exponent of any length is refused quickly (test/quick_reading.stet).
 - The order of a part's direct parents, and of their contributions.
 - That the work follows the edges: a bill may be 100,000 levels deep, have a part with 50,000 parents in as many different fractions, or have 2^200 paths.
 - That combining a long quantity with a short one takes time in proportion to its length (test/long_fractions.stet).
 
-tests/model.tests compares plans, loops and `where_used` on five parts with a slow model that follows every path. tests/random_bills.tests checks the order, loops and `where_used` on up to 40 parts. tests/long_numbers.tests builds long fractions whose lowest terms are known without a gcd. test/importer.sh releases a program that imports the package with five kinds of part, and checks that it needn't prove any of the package's claims.
+tests/model.tests compares plans, loops and `where_used` on five parts with a slow model that follows every path. tests/random_bills.tests checks the order, loops and `where_used` on up to 40 parts. tests/long_numbers.tests builds long fractions whose lowest terms are known without a gcd. tests/exponents.tests compares each exponent with the same number written out in full. test/importer.sh releases a program that imports the package with five kinds of part, and checks that it needn't prove any of the package's claims.

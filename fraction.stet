@@ -67,6 +67,19 @@ pub proof fn same_sum(sum: Fraction, a: Fraction, like_a: Fraction, b: Fraction,
   claim sum.equals(like_a.plus(like_b))
 }
 
+// Equal fractions can stand in for each other in a product.
+pub proof fn same_product(
+  product: Fraction,
+  a: Fraction,
+  like_a: Fraction,
+  b: Fraction,
+  like_b: Fraction,
+) {
+  require a.bottom > 0, b.bottom > 0, a.equals(like_a), b.equals(like_b), product.equals(a.times(b))
+
+  claim product.equals(like_a.times(like_b))
+}
+
 // Rounding up the number of steps rounds up the fraction.
 pub proof fn rounds_up(rounded: Fraction, count: Whole, exact: Fraction, step: Fraction) {
   spec multiple = whole(count.number).times(step)

@@ -10,6 +10,7 @@ import ./lowest_terms {
   cancels_fully, cross_cancels, is_library_gcd_right, is_lowest, lowest_is_unique,
   only_shared_cancels, stays_lowest,
 }
+import ./notation { amount_of, decimal_of, exponent_of, scale_of }
 
 pub type Count = Int where it >= 0
 pub type Divisor = Int where it >= 1

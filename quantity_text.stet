@@ -27,15 +27,32 @@ pub Quantity is Shown, FromText {
   // sign, a space or a comma, which is a decimal point in some countries and groups thousands in
   // others.
   fn read(text: Str) -> Quantity? {
+    claim (result is none) == (amount_of(text) is none)
+    claim if result is some(made) and amount_of(text) is some(meant) { made.value().equals(meant) }
+
     if text.cut('/') is (top, some(bottom)) {
       return Quantity.from_big(try read_digits(top), try read_digits(bottom))
     }
 
+    prove text.bytes.find_in(exponent_marks) == text.bytes.find_in(ascii_set("eE"))
     mark = text.bytes.find_in(exponent_marks) else return read_decimal(text)
 
     // The exponent comes first, so that a bad one is refused at once, even after a long number.
     exponent = try read_exponent(text[mark + 1..])
-    (try read_decimal(text[..mark])).mul(power_of_ten(exponent))
+    number = try read_decimal(text[..mark])
+    scale = power_of_ten(exponent)
+    scaled = number.mul(scale)
+    proof if decimal_of(text[..mark]) is some(meant) {
+      fraction.same_product(
+        scaled.value(),
+        number.value(),
+        meant,
+        scale.value(),
+        scale_of(exponent),
+      )
+    }
+
+    scaled
   }
 }
 
@@ -51,15 +68,24 @@ pub fn Quantity.to_fixed(self, places: Size, rounding: Round) -> Text {
 
 // Reads a whole number or a decimal.
 fn read_decimal(text: Str) -> Quantity? {
+  claim (result is none) == (decimal_of(text) is none)
+  claim if result is some(made) and decimal_of(text) is some(meant) { made.value().equals(meant) }
+
   (units, after_point) = text.cut('.')
   decimals = after_point else ""
   Quantity.from_big(try read_digits("{units}{decimals}"), ten_to_the(decimals.size))
 }
 
 // Reads an optional sign and then digits, which may have any number of leading zeros.
-fn read_exponent(text: Str) -> Exponent? { Exponent.of(try text.to_int()) }
+fn read_exponent(text: Str) -> Exponent? {
+  claim result == exponent_of(text)
+
+  Exponent.of(try text.to_int())
+}
 
 fn power_of_ten(exponent: Exponent) -> Quantity {
+  claim result.value().equals(scale_of(exponent))
+
   reduced(ten_to_the(max(exponent, 0)), ten_to_the(max(-exponent, 0)))
 }
 
