@@ -88,7 +88,7 @@ The proofs are checked for parts that are Ints, and cover the calls that return 
 
 **Quantities**
 - Adding, subtracting, multiplying, dividing, comparing and rounding up are exact, and so is any number that `to_int` returns. That rests on one thing which is checked on every call: that a fraction's common factor leaves no remainder.
-- `Quantity.read` takes just the forms that are given above, and returns exactly the amount that's written. With an exponent from -400 to 400, that's the number times that power of ten, and any other exponent is refused.
+- `Quantity.read` returns exactly the amount that's written, which with an exponent is the number times that power of ten. It takes digits with at most one point, alone or with an exponent from -400 to 400, and a fraction of whole numbers whose denominator isn't zero. It refuses everything else.
 - If the gcd of the `big` library is right, which is only tested, then every quantity is in lowest terms. So `==` holds just for equal amounts, `is_whole` is true just for whole ones, and `to_int` returns every whole amount that fits.
 
 ## What's only tested
