@@ -27,3 +27,19 @@ pub data EmptyBatch<Part> { part: Part }
 pub EmptyBatch<Part: Shown> is Shown {
   fn text(self) -> Text { "the batch size of {@part} is zero" }
 }
+
+// Demand or a delivery was given for a day that isn't from -10,000 to 10,000.
+pub data DayOutOfRange<Part> { part: Part, day: Int }
+
+pub DayOutOfRange<Part: Shown> is Shown {
+  fn text(self) -> Text { "day {@day} for {@part} isn't from -10,000 to 10,000" }
+}
+
+// A lead time isn't from 0 to 10,000 days.
+pub data LeadTimeOutOfRange<Part> { part: Part, days: Int }
+
+pub LeadTimeOutOfRange<Part: Shown> is Shown {
+  fn text(self) -> Text {
+    "the lead time of {@part} is {@days}, which isn't from 0 to 10,000"
+  }
+}

@@ -1,6 +1,7 @@
 import ./bill { Bill }
 import ./edges { Edge }
 import ./quantity { Quantity }
+import ./request { Request }
 
 pub fn amount(text: Str) -> Quantity {
   Quantity.read(text) else panic("a test's quantity is valid")
@@ -15,6 +16,29 @@ pub fn edges_of(text: Str) -> List<Edge<Text>> {
 }
 
 pub fn bill_of(text: Str) -> Bill<Text> { Bill.new(edges_of(text)) }
+
+// Reads entries such as "want 10 bike, have 3 wheel, batch 100 spoke", and with dates,
+// "want 10 bike on 12, get 14 bolt on 7, lead 2 bike".
+pub fn request_of(text: Str) -> Request<Text> {
+  var request = Request<Text>()
+  for entry in text.split(',') {
+    match entry.words().list() {
+      ["want", quantity, part] => request.add_demand(part, amount(quantity))
+      ["want", quantity, part, "on", day] =>
+        request.add_demand_on(part, amount(quantity), number(day))
+      ["get", quantity, part, "on", day] =>
+        request.add_delivery(part, amount(quantity), number(day))
+      ["have", quantity, part] => request.add_stock(part, amount(quantity))
+      ["batch", size, part] => request.set_batch_size(part, amount(size))
+      ["lead", days, part] => request.set_lead_time(part, number(days))
+      else => panic("a test's request is valid")
+    }
+  }
+
+  request
+}
+
+fn number(text: Str) -> Int { text.to_int() else panic("a test's number is valid") }
 
 // Writes a Map's entries in order, as in "wheel 2, frame 1".
 pub fn listing(quantities: Map<Text, Quantity>) -> Text {

@@ -16,17 +16,11 @@ pub data Line<Part: Key + Copy + Owned> {
   supply: Supply,
 }
 
-// Works out the total needed of every part. The bill and the request are left as they were.
+// Works out the total needed of every part, whatever the day, and without the deliveries. The bill
+// and the request are left as they were.
 pub fn Bill.plan(self, request: Request<Part>) -> Plan<Part> fails UnknownPart<Part> {
-  claim succeeds
-    == (knows_all(self, request.demand)
-      and knows_all(self, request.stock)
-      and knows_all(self, request.batch_sizes))
-  claim if fails UnknownPart { part } {
-    not @has(part)
-      and (request.demand.has(part) or request.stock.has(part) or request.batch_sizes.has(part))
-  }
-
+  claim succeeds == knows_request(self, request)
+  claim if fails UnknownPart { part } { not @has(part) and is_in_request(part, request) }
   claim if succeeds { result.keys() == @parents.keys() }
   claim if succeeds {
     every part, line in result { adds_up(line, request.demand.get(part)) }
@@ -40,9 +34,7 @@ pub fn Bill.plan(self, request: Request<Part>) -> Plan<Part> fails UnknownPart<P
     every part, line in result { is_passed_down(line.contributions, @parents[part], result) }
   }
 
-  refuse_unknown(self, request.demand)
-  refuse_unknown(self, request.stock)
-  refuse_unknown(self, request.batch_sizes)
+  check_request(self, request)
 
   var lines = Plan<Part>()
   for at in 0..@parents.size {
@@ -58,6 +50,18 @@ pub fn Bill.plan(self, request: Request<Part>) -> Plan<Part> fails UnknownPart<P
   }
 
   lines
+}
+
+fn check_request<Part: Key + Copy + Owned>(bill: Bill<Part>, request: Request<Part>)
+    fails UnknownPart<Part> {
+  claim succeeds == knows_request(bill, request)
+  claim if fails UnknownPart { part } { not bill.has(part) and is_in_request(part, request) }
+
+  refuse_unknown(bill, request.demand)
+  refuse_unknown(bill, request.stock)
+  refuse_unknown(bill, request.batch_sizes)
+  refuse_unknown(bill, request.deliveries)
+  refuse_unknown(bill, request.lead_times)
 }
 
 fn refuse_unknown<Part: Key + Copy + Owned, V>(bill: Bill<Part>, named: Map<Part, V>)
@@ -132,6 +136,25 @@ fn sum(terms: [Quantity]) -> Quantity {
   }
 
   so_far
+}
+
+pub spec fn is_in_request<Part: Key + Copy + Owned>(part: Part, request: Request<Part>) -> Bool {
+  request.demand.has(part)
+    or request.stock.has(part)
+    or request.batch_sizes.has(part)
+    or request.deliveries.has(part)
+    or request.lead_times.has(part)
+}
+
+pub spec fn knows_request<Part: Key + Copy + Owned>(
+  bill: Bill<Part>,
+  request: Request<Part>,
+) -> Bool {
+  knows_all(bill, request.demand)
+    and knows_all(bill, request.stock)
+    and knows_all(bill, request.batch_sizes)
+    and knows_all(bill, request.deliveries)
+    and knows_all(bill, request.lead_times)
 }
 
 pub spec fn knows_all<Part: Key + Copy + Owned, V>(bill: Bill<Part>, named: Map<Part, V>) -> Bool {

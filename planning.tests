@@ -1,21 +1,6 @@
-import ./helpers { amount, bill_of, edges_of, listing }
+import ./helpers { bill_of, edges_of, listing, request_of }
 
 const bike = "bike 2 wheel, bike 1 frame, wheel 36 spoke, wheel 2 bolt, frame 5 bolt"
-
-// Reads entries such as "want 10 bike, have 3 wheel, batch 100 spoke".
-fn request_of(text: Str) -> Request<Text> {
-  var request = Request<Text>()
-  for entry in text.split(',') {
-    match entry.words().list() {
-      ["want", quantity, part] => request.add_demand(part, amount(quantity))
-      ["have", quantity, part] => request.add_stock(part, amount(quantity))
-      ["batch", size, part] => request.set_batch_size(part, amount(size))
-      else => panic("a test's request is valid")
-    }
-  }
-
-  request
-}
 
 fn plan_of(edges: Str, request: Str) -> Plan<Text> { bill_of(edges).plan(request_of(request)) }
 
@@ -80,6 +65,16 @@ test "stock and batch sizes alone plan nothing" {
 test "a part that isn't in the bill is refused" {
   kind = each("want", "have", "batch")
   expect plan_of(bike, "want 1 bike, {kind} 1 weel") fails UnknownPart { part: "weel" }
+}
+
+test "a lead time, a delivery or dated demand for an unknown part is refused, even if it's zero" {
+  entry = each("lead 0 weel", "get 0 weel on 3", "want 0 weel on 3")
+  expect plan_of(bike, "want 1 bike, {entry}") fails UnknownPart { part: "weel" }
+}
+
+test "a plan counts all demand whatever its day, and leaves out lead times and deliveries" {
+  dated = "want 6 bike on 9, want 1 bike on -2, want 3 bike, lead 4 bike, get 20 wheel on 0"
+  expect plan_of(bike, dated) == plan_of(bike, "want 10 bike")
 }
 
 test "a loose part is planned like any other" {

@@ -9,6 +9,7 @@ part failures
 must only panic explicitly
 
 import ./bill
+import ./days
 import ./edges
 import ./fraction
 import ./netting
@@ -28,11 +29,14 @@ pub type Bill<Part: Key + Copy + Owned> = bill.Bill<Part>
 // One unit of the parent needs this quantity of the child.
 pub type Edge<Part> = edges.Edge<Part>
 
-// The demand, the stock and the batch sizes to plan for.
+// The demand, stock, deliveries, batch sizes and lead times to plan or schedule for.
 pub type Request<Part: Key + Copy + Owned> = request.Request<Part>
 
 // A Quantity that isn't zero.
 pub type BatchSize = netting.BatchSize
+
+// From 0 to 10,000 days.
+pub type LeadTime = days.LeadTime
 
 // What `bill.plan(request)` returns: a Map with a Line for every part, parents first.
 pub type Plan<Part: Key + Copy + Owned> = bill.Plan<Part>

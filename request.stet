@@ -1,29 +1,76 @@
-// What a plan starts from: the demand, the stock on hand and the batch sizes.
+// What a plan or a schedule starts from: the demand, the stock on hand, what's on its way, the
+// batch sizes and the lead times.
 
+import ./days { ByDay, Day, LeadTime, add_on, has_grown_on }
 import ./netting { BatchSize }
-import ./quantities { EmptyBatch }
+import ./quantities { DayOutOfRange, EmptyBatch, LeadTimeOutOfRange }
 import ./quantity { Quantity }
 import ./tally { has_grown }
 
 pub type Request<Part: Key + Copy + Owned> {
+  // Each part's demand on all days together.
   pub readonly demand: Map<Part, Quantity> = Map(),
   pub readonly stock: Map<Part, Quantity> = Map(),
   pub readonly batch_sizes: Map<Part, BatchSize> = Map(),
+  // The same demand, by the day that it's due.
+  pub readonly demand_by_day: Map<Part, ByDay> = Map(),
+  pub readonly deliveries: Map<Part, ByDay> = Map(),
+  pub readonly lead_times: Map<Part, LeadTime> = Map(),
 }
 
 pub fn Request.new() -> Request<Part> {
   claim result.demand.is_empty() and result.stock.is_empty() and result.batch_sizes.is_empty()
+  claim result.demand_by_day.is_empty() and result.deliveries.is_empty()
+  claim result.lead_times.is_empty()
 
   Request {}
 }
 
 // Asks for this much of a part, on top of what's been asked for already. It may be any part, and
-// not only a finished product.
+// not only a finished product. It's due on day 0.
 pub fn Request.add_demand(edit self, part: Part, quantity: Quantity) {
   claim has_grown(old @demand, @demand, part, quantity)
-  claim identical(self, Request { ..old self, demand: @demand })
+  claim has_grown_on(old @demand_by_day, @demand_by_day, part, 0, quantity)
+  claim identical(self, Request { ..old self, demand: @demand, demand_by_day: @demand_by_day })
 
   tally.add(edit @demand, part, quantity)
+  add_on(edit @demand_by_day, part, 0, quantity)
+}
+
+// Like `add_demand`, for demand that's due on this day. It's a call of its own so that `add_demand`
+// can't fail.
+pub fn Request.add_demand_on(edit self, part: Part, quantity: Quantity, day: Int)
+    fails DayOutOfRange<Part> {
+  claim succeeds == (-10_000 <= day <= 10_000)
+  claim if succeeds {
+    has_grown(old @demand, @demand, part, quantity)
+      and has_grown_on(old @demand_by_day, @demand_by_day, part, day, quantity)
+  } else {
+    identical(self, old self)
+  }
+
+  claim identical(self, Request { ..old self, demand: @demand, demand_by_day: @demand_by_day })
+
+  due = Day.of(day) else fail DayOutOfRange<Part> { part, day }
+  tally.add(edit @demand, part, quantity)
+  add_on(edit @demand_by_day, part, due, quantity)
+}
+
+// Says that this much of a part is already on its way, and arrives on this day, on top of any other
+// deliveries. It can't be used before then.
+pub fn Request.add_delivery(edit self, part: Part, quantity: Quantity, day: Int)
+    fails DayOutOfRange<Part> {
+  claim succeeds == (-10_000 <= day <= 10_000)
+  claim if succeeds {
+    has_grown_on(old @deliveries, @deliveries, part, day, quantity)
+  } else {
+    identical(self, old self)
+  }
+
+  claim identical(self, Request { ..old self, deliveries: @deliveries })
+
+  arrives = Day.of(day) else fail DayOutOfRange<Part> { part, day }
+  add_on(edit @deliveries, part, arrives, quantity)
 }
 
 // Says that this much of a part is on hand, on top of any stock that's been added already.
@@ -47,4 +94,18 @@ pub fn Request.set_batch_size(edit self, part: Part, size: Quantity) fails Empty
 
   if size.is_zero() { fail EmptyBatch<Part> { part } }
   @batch_sizes[part] = size
+}
+
+// Says how many days it takes from starting an order for a part to having it, in place of any
+// earlier lead time. It's 0 for a part that isn't given one.
+pub fn Request.set_lead_time(edit self, part: Part, days: Int) fails LeadTimeOutOfRange<Part> {
+  claim succeeds == (0 <= days <= 10_000)
+  claim if succeeds { @lead_times.get(part) == days } else { identical(self, old self) }
+  claim every other: Part {
+    other == part or @lead_times.get(other) == (old @lead_times).get(other)
+  }
+
+  claim identical(self, Request { ..old self, lead_times: @lead_times })
+
+  @lead_times[part] = LeadTime.of(days) else fail LeadTimeOutOfRange<Part> { part, days }
 }

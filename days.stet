@@ -1,0 +1,40 @@
+// Days, which are counted from today, and quantities that fall on them.
+
+import ./quantity { Quantity }
+import ./tally { has_grown }
+
+// A day that a request may name. Those that a schedule works out are any Int.
+pub type Day = Int where -10_000 <= it <= 10_000
+
+// The days from starting an order to having it.
+pub type LeadTime = Int where 0 <= it <= 10_000
+
+// A quantity for each of some days, in no particular order.
+pub type ByDay = Map<Int, Quantity>
+
+// Adds to a part's total for one day, which starts at zero.
+pub fn add_on<Part: Key + Copy + Owned>(
+  edit totals: Map<Part, ByDay>,
+  part: Part,
+  day: Day,
+  more: Quantity,
+) {
+  claim has_grown_on(old totals, totals, part, day, more)
+
+  tally.add(edit totals.get_or_insert(part, ByDay()), day, more)
+}
+
+// Whether this part's total for this day has grown by `more`, and the others are as they were.
+pub spec fn has_grown_on<Part: Key>(
+  before: Map<Part, ByDay>,
+  after: Map<Part, ByDay>,
+  part: Part,
+  day: Int,
+  more: Quantity,
+) -> Bool {
+  after.get(part) is some(grown)
+    and has_grown(before.get(part) else ByDay(), grown, day, more)
+    and every other: Part {
+      other == part or identical(after.get(other), before.get(other))
+    }
+}
