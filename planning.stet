@@ -111,31 +111,10 @@ fn settle<Part: Key + Copy + Owned>(
   claim adds_up(result, request.demand.get(part)) and is_supplied(result, request, part)
 
   requested = request.demand.get(part) else Quantity(0)
-  gross = requested.add(sum(contributions.values()))
+  gross = requested.add(tally.sum(contributions.values()))
   on_hand = request.stock.get(part) else Quantity(0)
   supply = supply_for(gross, on_hand, request.batch_sizes.get(part))
   Line { requested, contributions, gross, supply }
-}
-
-fn sum(terms: [Quantity]) -> Quantity {
-  claim result.value().equals(total(terms.map(term => term.value())))
-
-  var so_far = Quantity(0)
-  for at, term in terms {
-    // The running sum is the exact total of the terms so far.
-    invariant so_far.value().equals(total(terms[..at].map(each => each.value())))
-
-    next = so_far.add(term)
-    proof total_grows(
-      terms[..at].map(each => each.value()),
-      so_far.value(),
-      term.value(),
-      next.value(),
-    )
-    so_far = next
-  }
-
-  so_far
 }
 
 pub spec fn is_in_request<Part: Key + Copy + Owned>(part: Part, request: Request<Part>) -> Bool {
