@@ -1,14 +1,16 @@
 // A bill of materials: which parts go into which, and how many of each.
 
-part planning, where_used, proofs/where_used
+part planning, scheduling, where_used, proofs/where_used
 
 import ./edges { Edge, is_named, parents_first }
 import ./fraction { Fraction, same_sum, total, total_grows, whole }
 import ./loops { is_loop, leads_on }
 import ./netting { Supply, does_no_harm, follows_rules, supply_for }
+import ./orders { Order, contributions_by_day, orders_of }
 import ./quantities { Loop, UnknownPart }
 import ./quantity { Quantity }
 import ./request { Request }
+import ./rows { Flows, Row }
 import ./tally { has_grown, is_total_of, stays_total, value_or_zero }
 
 // For each part, `parents` has the parts that it goes straight into, and how much of it one unit of

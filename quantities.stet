@@ -13,8 +13,10 @@ import ./days
 import ./edges
 import ./fraction
 import ./netting
+import ./orders
 import ./quantity
 import ./request
+import ./rows
 
 // An exact amount that's zero or more: a whole number, a decimal or a fraction, of any size.
 pub type Quantity = quantity.Quantity
@@ -46,6 +48,15 @@ pub type Line<Part: Key + Copy + Owned> = bill.Line<Part>
 
 // How one part's demand is met, from stock and in batches.
 pub type Supply = netting.Supply
+
+// What `bill.schedule(request)` returns: the Rows of every part, and all of the Orders.
+pub type Schedule<Part: Key + Copy + Owned> = bill.Schedule<Part>
+
+// One part's demand on one day, where it comes from, and how it's met.
+pub type Row<Part: Key + Copy + Owned> = rows.Row<Part>
+
+// How much of a part to make or buy, when to start, and when it's due.
+pub type Order<Part> = orders.Order<Part>
 
 // Only claims use this.
 pub type Fraction = fraction.Fraction
