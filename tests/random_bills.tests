@@ -1,4 +1,4 @@
-// Compares bills of up to 40 parts with slow models, written from NOTES.md. The five parts of
+// Checks bills of up to 40 parts against slow models and the rules in NOTES.md. The five parts of
 // model.tests are too few for a long answer, or for many parts that are out of order.
 
 import quantities { Bill, Edge, Loop, Quantity, Request }
@@ -102,6 +102,87 @@ test "where_used agrees with following every path, and lists parents later" (see
     for edge in edges {
       if containers.position(edge.child) is some(at) {
         expect containers.position(edge.parent) is some(later) and at < later
+      }
+    }
+  }
+}
+
+fn random_quantity(edit rng: random.Rng) -> Quantity {
+  Quantity(1 + rng.below(40), 1 + rng.below(4))
+}
+
+// Most days are close together, and some are at the limits.
+fn random_day(edit rng: random.Rng) -> Int {
+  if rng.below(8) == 0 { 10_000 * (2 * rng.below(2) - 1) } else { rng.below(9) - 4 }
+}
+
+fn random_request(edit rng: random.Rng, delivery_count: Int) -> Request<Int> {
+  var request = Request<Int>()
+  for _ in 0..part_count / 2 {
+    request.add_demand_on(rng.below(part_count), random_quantity(edit rng), random_day(edit rng))
+    request.add_stock(rng.below(part_count), random_quantity(edit rng))
+    request.set_batch_size(rng.below(part_count), random_quantity(edit rng))
+    request.set_lead_time(rng.below(part_count), random_day(edit rng).abs())
+  }
+
+  for _ in 0..delivery_count {
+    request.add_delivery(rng.below(part_count), random_quantity(edit rng), random_day(edit rng))
+  }
+
+  request
+}
+
+fn total(terms: [Quantity]) -> Quantity {
+  var so_far = Quantity(0)
+  for term in terms { so_far = so_far.add(term) }
+  so_far
+}
+
+test "without deliveries, a part's orders add up to what the plan says to get" (seed: Int) {
+  var rng = random.new(seed)
+  bill = Bill.new(random_edges(edit rng), List.filled_by(part_count, part => part))
+  request = random_request(edit rng, 0)
+  orders = bill.schedule(request).orders
+  for part, line in bill.plan(request) {
+    own = orders.filter(order => order.part == part)
+    expect total(own.map(order => order.quantity)) == line.supply.planned
+  }
+}
+
+// Totals the entries up to the end of a day.
+fn total_by(entries: [(Int, Quantity)], last: Int) -> Quantity {
+  total(entries.filter(((day, _)) => day <= last).map(((_, quantity)) => quantity))
+}
+
+// This reads only the list of orders, which is what a user acts on, and none of the rows.
+test "carrying out the orders never leaves me short, and no batch could wait" (seed: Int) {
+  var rng = random.new(seed)
+  edges = random_edges(edit rng)
+  request = random_request(edit rng, part_count)
+  orders = Bill.new(edges, List.filled_by(part_count, part => part)).schedule(request).orders
+  for part in 0..part_count {
+    own = orders.filter(order => order.part == part)
+    arriving = (request.deliveries.get(part) else Map()).map((day, quantity) => (day, quantity))
+      + own.map(order => (order.due, order.quantity))
+    var used = (request.demand_by_day.get(part) else Map()).map((day, quantity) => (day, quantity))
+    for edge in edges.filter(edge => edge.child == part) {
+      for order in orders.filter(order => order.part == edge.parent) {
+        used.push((order.start, order.quantity.mul(edge.quantity)))
+      }
+    }
+
+    stock = request.stock.get(part) else Quantity(0)
+    for (day, _) in used {
+      expect stock.add(total_by(arriving, day)).compare(total_by(used, day)) >= 0
+    }
+
+    for order in own {
+      spare = stock.add(total_by(arriving, order.due)).checked_sub(total_by(used, order.due))
+        else panic("I'm short on the day that an order is due")
+      expect if request.batch_sizes.get(part) is some(size) {
+        spare.compare(size) < 0
+      } else {
+        spare.is_zero()
       }
     }
   }
