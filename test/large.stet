@@ -1,4 +1,5 @@
-// Plans a bill of 100,000 parts and nearly a million edges, checks it, and prints how long it took.
+// Plans and schedules a bill of 100,000 parts and nearly a million edges, checks the totals, and
+// prints how long it took.
 
 import quantities { Bill, Edge, Quantity, Request }
 
@@ -47,6 +48,21 @@ fn main() -> u8 {
 
   if raw_materials != Quantity(width * (width + 1) / 2) {
     Log.line("the last level totals {raw_materials}, which isn't what was asked for")
+    return 1
+  }
+
+  for level in 0..levels {
+    for column in 0..width { request.set_lead_time(name(level, column), level) }
+  }
+
+  dated = Clock.monotonic()
+  orders = bill.schedule(request).orders
+  Console.print("schedule {Clock.monotonic() - dated} for {orders.size} orders")
+
+  // Each level has one lead time, so each part has one order.
+  if orders.size != plan.size
+      or orders.any(order => order.quantity != plan[order.part].supply.planned) {
+    Log.line("the orders aren't what the plan says to get")
     return 1
   }
 

@@ -68,3 +68,33 @@ test "a part's parents may all need it in different fractions" {
   rng.shuffle(edit edges)
   expect Bill.new(edges).plan(request)[0].gross == Quantity(count, count + 1)
 }
+
+test "200 stacked diamonds with a slower side spread 2^200 paths over 201 days" {
+  var edges = List<Edge<Int>>(), request = Request<Int>()
+  for top in 0..600 by 3 {
+    for side in [top + 1, top + 2] { edges.extend([link(top, side), link(side, top + 3)]) }
+    request.set_lead_time(top + 1, 1)
+  }
+
+  request.add_demand_on(0, Quantity(1), 200)
+  schedule = Bill.new(edges).schedule(request)
+  rows = schedule.rows[600]
+  expect rows.map(row => row.day) == List.filled_by(201, day => day)
+  expect rows[0].gross == Quantity(1) and rows[1].gross == Quantity(200)
+
+  var ordered = Quantity(0)
+  for order in schedule.orders {
+    if order.part == 600 { ordered = ordered.add(order.quantity) }
+  }
+
+  expect Quantity.from_big(Nat.from_u64(2).pow(200), Nat.from_u64(1)) == ordered
+}
+
+test "a very deep chain may start a billion days late" {
+  count = 100_000
+  var request = one_of(0)
+  for part in 0..count { request.set_lead_time(part, 10_000) }
+  orders = Bill.new(List.filled_by(count - 1, i => link(i, i + 1))).schedule(request).orders
+  expect orders.size == count and orders.all(order => order.is_late)
+  expect orders[0].part == count - 1 and orders[0].start == -1_000_000_000
+}
