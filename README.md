@@ -1,6 +1,6 @@
 # quantities
 
-A Stet package that multiplies and totals exact quantities through a graph of shared parts, such as recipes, assemblies or nested bundles. It nets off stock and rounds up to batch sizes before it passes demand down, and it never expands the graph into a tree.
+A Stet package that multiplies and totals exact quantities through a graph of shared parts, such as recipes, assemblies or nested bundles. It nets off stock and rounds up to batch sizes before it passes demand down, and it never expands the graph into a tree. A plan says how much to get, and a schedule says when to order it.
 
 ## Using it
 Add it to your program with `stet add PATH/TO/THIS/FOLDER shop/quantities`, with any scope in place of `shop`.
@@ -46,7 +46,7 @@ demo/main.stet plans a bakery's morning, with fractions and a refused loop.
 | `bill.where_used(part)` | The same at any depth, totaled over all routes, before stock or rounding. It fails with `UnknownPart`. |
 | `request.add_demand(part, quantity)`, `add_stock` | Adds to the demand for any part, or to its stock. |
 | `request.set_batch_size(part, size)` | Has a part planned in multiples of this size. Without one it isn't rounded, so give 1 for what can't be divided. A size of zero fails with `EmptyBatch`. |
-| `bill.plan(request)` | Returns a Map with a line for every part, parents first. It fails with `UnknownPart` if the request names a part that isn't in the bill. |
+| `bill.plan(request)` | Returns a Map with a line for every part, parents first. It counts all demand whatever its day, and leaves out lead times and deliveries. It fails with `UnknownPart` if the request names a part that isn't in the bill, anywhere. |
 
 Indexing a plan or `parents` by an unknown part panics, as with any Map, so use `get` for a name from outside.
 
@@ -63,6 +63,73 @@ Indexing a plan or `parents` by an unknown part panics, as with any Map, so use 
 A `Quantity` is a fraction of any size that's zero or more, such as `Quantity(3)` or `Quantity(1, 3)`. `Quantity.read(text)` takes `12`, `0.25` or `1/3`, and returns none for anything else. It prints exactly, as a decimal if it has one and otherwise as a fraction, and `to_fixed(2, :half_up)` rounds it for display. It also has `==`, `compare`, `add`, `checked_sub`, `mul`, `checked_div`, `round_up`, `is_zero`, `is_whole` and `to_int`. Units are up to you: keep to one for each part.
 
 A whole number or a decimal may have an exponent from -400 to 400, as in `5e-05`, `5.00E-05` or `2.5e+3`, and is then exactly that number times that power of ten. Any other exponent is refused, and so is one in a fraction. JSON may give a quantity as a string or as a number, with the same rules. What's printed or written to JSON never has an exponent.
+
+## Scheduling
+The same bill and request can say what to order, and when. Days are whole numbers, and day 0 is today. There's no calendar, so every day counts.
+
+```stet
+import shop/quantities { Bill, Edge, Quantity, Request }
+
+fn main() {
+  bill = Bill<Text>.new([
+    Edge { parent: "bike", child: "wheel", quantity: Quantity(2) },
+    Edge { parent: "bike", child: "bolt", quantity: Quantity(5) },
+    Edge { parent: "wheel", child: "bolt", quantity: Quantity(2) },
+  ])
+
+  var request = Request<Text>()
+  request.add_demand_on("bike", Quantity(10), day: 8)
+  request.add_stock("wheel", Quantity(3))
+  request.add_stock("bolt", Quantity(20))
+  request.add_delivery("bolt", Quantity(14), day: 4)
+  request.set_batch_size("bolt", Quantity(50))
+  request.set_lead_time("bike", days: 2)
+  request.set_lead_time("wheel", days: 3)
+  request.set_lead_time("bolt", days: 4)
+
+  schedule = bill.schedule(request)
+  for order in schedule.orders {
+    mark = if order.is_late { " (late)" } else { "" }
+    Console.print("{order.part}: start {order.quantity} on day {order.start} for day {order.due}{mark}")
+  }
+
+  for row in schedule.rows["bolt"] {
+    Console.print("bolts on day {row.day}: need {row.gross}, {row.left_over} left")
+  }
+}
+```
+```
+bolt: start 50 on day -1 for day 3 (late)
+wheel: start 17 on day 3 for day 6
+bike: start 10 on day 6 for day 8
+bolts on day 3: need 34, 36 left
+bolts on day 4: need 0, 50 left
+bolts on day 6: need 50, 0 left
+```
+Stock can be used on any day, even before day 0. **A delivery can be used from the day that it arrives, and never earlier, even if that means another order.** Here the 14 bolts come one day too late for the wheels. A delivery isn't rounded, and passes no demand down, since its parts have been used already.
+
+A part's days are taken from the earliest. If what's there doesn't cover a day's gross demand, one order for the rest is due on that day, rounded up to whole batches, and what's left is carried forward. The order starts one lead time earlier, and that's when its parts are needed. One that starts before day 0 is marked late, and is neither moved nor dropped.
+
+| Call | What it does |
+|-|-|
+| `request.add_demand_on(part, quantity, day)` | Adds to the demand that's due on a day. What `add_demand` adds is due on day 0. |
+| `request.add_delivery(part, quantity, day)` | Adds to what's already on its way, and arrives on that day. |
+| `request.set_lead_time(part, days)` | Sets the days from starting an order to having it, which is 0 unless given. |
+| `bill.schedule(request)` | Returns the `rows` and the `orders`. It fails with `UnknownPart` just when `plan` does. |
+
+A day that isn't from -10,000 to 10,000 fails with `DayOutOfRange`, and a lead time that isn't from 0 to 10,000 with `LeadTimeOutOfRange`. Both leave the request as it was. The days that a schedule works out may go beyond those limits.
+
+`schedule.orders` is sorted by start day, and then by the bill's order. An order has its `part`, `quantity`, `start`, `due` and `is_late`, and is never for zero. `schedule.rows` is a Map with a list for every part, in the bill's order. The list has a row for each day on which the gross demand or the deliveries are above zero, earliest first, so it may be empty.
+
+| In a row | What it is |
+|-|-|
+| `day` | The day that it's for |
+| `requested` | What the request asked for on that day |
+| `contributions` | A Map of what each parent needs for an order that starts on that day, listed as in a plan |
+| `gross` | `requested` plus the contributions |
+| `delivered` | The deliveries that arrive on that day |
+| `ordered` | What's ordered to be due on that day |
+| `left_over` | What's left at the end of the day |
 
 ## Size and speed
 A plan does one multiplication and one addition for each edge. With 100,000 parts, 950,000 edges and fractional quantities (test/large.stet), making the bill took 0.25 s and planning it 1 s, in 530 MB. Exact numbers can get long, and then each edge takes time and memory in proportion to their length. A part whose 50,000 parents all have different denominators takes 0.6 s. A chain of 3,000 levels of 1.03 reaches 6,000 digits and takes 0.06 s, and one of 20,000 levels takes 2 s and over 1 GB. Where two long fractions meet, the time can grow with the square of their length. An exponent adds at most 400 digits, but `Quantity.read` sets no limit on the digits that are written, and nor does reading JSON, so limit the length of any text from strangers: a decimal of a million digits takes about 8 s. A bill holds up to 2^30 parts and 2^30 edges, and panics beyond that.
