@@ -33,6 +33,10 @@ pub spec fn Fraction.is_rounded_up(self, exact: Fraction, step: Fraction) -> Boo
     and @minus(step).is_below(exact)
 }
 
+pub spec fn Fraction.is_multiple_of(self, step: Fraction) -> Bool {
+  any count: Whole { @equals(whole(count.number).times(step)) }
+}
+
 // An Int in an `any` has only 64 bits, and this has no limit.
 pub spec data Whole { number: Int }
 
@@ -53,6 +57,15 @@ pub proof fn total_grows(terms: [Fraction], sum: Fraction, term: Fraction, next:
   prove total(terms + [term]) == total(terms).plus(term)
 }
 
+// A total of terms that aren't negative is above zero just when one of them is.
+pub proof fn total_has_term(terms: [Fraction]) {
+  require every term in terms { term.top >= 0 and term.bottom > 0 }
+
+  claim total(terms).top >= 0 and (total(terms).top > 0) == any term in terms { term.top > 0 }
+
+  if terms.size > 0 { total_has_term(terms[..terms.size - 1]) }
+}
+
 // Equal fractions can stand in for each other in a comparison.
 pub proof fn same_order(a: Fraction, like_a: Fraction, b: Fraction) {
   require a.bottom > 0, like_a.bottom > 0, b.bottom > 0, a.equals(like_a)
@@ -65,6 +78,23 @@ pub proof fn same_sum(sum: Fraction, a: Fraction, like_a: Fraction, b: Fraction,
   require a.bottom > 0, b.bottom > 0, a.equals(like_a), b.equals(like_b), sum.equals(a.plus(b))
 
   claim sum.equals(like_a.plus(like_b))
+}
+
+// Equal fractions can stand in for each other in what's left after a gain and a loss.
+pub proof fn same_balance(
+  left: Fraction,
+  a: Fraction,
+  like_a: Fraction,
+  gain: Fraction,
+  loss: Fraction,
+) {
+  require a.bottom > 0,
+    gain.bottom > 0,
+    loss.bottom > 0,
+    a.equals(like_a),
+    left.equals(a.plus(gain).minus(loss))
+
+  claim left.equals(like_a.plus(gain).minus(loss))
 }
 
 // Equal fractions can stand in for each other in a product.

@@ -79,6 +79,39 @@ pub spec fn does_no_harm(
   not is_short and not overdraws_stock and not (planned.top > 0 and has_spare)
 }
 
+// Whether `ordered` is whole batches, and any less wouldn't do, given what it leaves over.
+pub spec fn is_least(ordered: Fraction, left_over: Fraction, batch: BatchSize?) -> Bool {
+  (if batch is some(size) { ordered.is_multiple_of(size.value()) })
+    and (ordered.top == 0 or not has_spare(left_over, batch))
+}
+
+// Whether a whole batch is left over, or anything at all of a part that has no batch size.
+pub spec fn has_spare(left_over: Fraction, batch: BatchSize?) -> Bool {
+  if batch is some(size) { not left_over.is_below(size.value()) } else { left_over.top > 0 }
+}
+
+pub proof fn same_spare(a: Fraction, like_a: Fraction, batch: BatchSize?) {
+  require a.bottom > 0, like_a.bottom > 0, a.equals(like_a)
+
+  claim has_spare(a, batch) == has_spare(like_a, batch) and (a.top >= 0) == (like_a.top >= 0)
+
+  if batch is some(size) { same_order(a, like_a, size.value()) }
+}
+
+pub proof fn supply_is_least(
+  supply: Supply,
+  gross: Fraction,
+  on_hand: Fraction,
+  batch: BatchSize?,
+) {
+  require gross.bottom > 0, on_hand.bottom > 0
+  require follows_rules(supply, gross, on_hand, batch), does_no_harm(supply, gross, on_hand, batch)
+
+  claim is_least(supply.planned.value(), supply.left_over.value(), batch)
+
+  same_spare(supply.left_over.value(), on_hand.plus(supply.planned.value()).minus(gross), batch)
+}
+
 // The rest is the proof that following the rules does no harm.
 
 spec fn is_shortfall(net: Fraction, gross: Fraction, on_hand: Fraction) -> Bool {

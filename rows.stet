@@ -1,9 +1,10 @@
 // Takes one part through its days, from the earliest, and orders what each day lacks.
 
 import ./days { ByDay }
-import ./netting { BatchSize, supply_for }
+import ./fraction { Fraction, same_balance, same_sum, total, total_has_term }
+import ./netting { BatchSize, has_spare, is_least, same_spare, supply_for, supply_is_least }
 import ./quantity { Quantity }
-import ./tally { sum }
+import ./tally { sum, value_or_zero }
 
 // One part's demand on one day, where it comes from, and how it's met.
 pub data Row<Part: Key + Copy + Owned> {
@@ -33,16 +34,46 @@ pub data Flows<Part: Key + Copy + Owned> {
 
 // Returns a row for each day that has some demand or a delivery, earliest first.
 pub fn Flows.rows(self) -> List<Row<Part>> {
+  claim is_earliest_first(result)
+  claim every row in result { has_totals(row, @requested, @deliveries) and is_busy(row) }
+  claim every row in result { identical(row.contributions, @contributions_on(row.day)) }
+  claim every day: Int {
+    if @is_busy_on(day) { has_day(result, day) }
+  }
+
+  claim is_carried_forward(result, @stock, @batch)
+  claim is_just_in_time(result, @stock, @batch)
+
   var rows = List<Row<Part>>()
-  for day in @days() {
+  days = @days()
+  for at, day in days {
+    invariant is_earliest_first(rows)
+    invariant every row in rows { at > 0 and row.day <= days[at - 1] }
+    invariant every row in rows { has_totals(row, @requested, @deliveries) and is_busy(row) }
+    invariant every row in rows { identical(row.contributions, @contributions_on(row.day)) }
+    invariant every done in days[..at] {
+      if @is_busy_on(done) { has_day(rows, done) }
+    }
+
+    invariant is_carried_forward(rows, @stock, @batch)
+
     row = @row_on(day, if rows.last() is some(last) { last.left_over } else { @stock })
     if not row.gross.is_zero() or not row.delivered.is_zero() { rows.push(row) }
   }
 
+  proof carrying_is_just_in_time(rows, @stock, @batch)
   rows
 }
 
 fn Flows.days(self) -> List<Int> {
+  claim every j in 0..result.size {
+    every i in 0..j { result[i] < result[j] }
+  }
+
+  claim every day: Int {
+    if @requested.has(day) or @contributions.has(day) or @deliveries.has(day) { result.has(day) }
+  }
+
   var days = @requested.keys() + @contributions.keys() + @deliveries.keys()
   days.sort()
   days.dedup()
@@ -50,11 +81,31 @@ fn Flows.days(self) -> List<Int> {
 }
 
 fn Flows.row_on(self, day: Int, carried: Quantity) -> Row<Part> {
+  claim result.day == day and identical(result.contributions, @contributions_on(day))
+  claim has_totals(result, @requested, @deliveries) and is_met(result, carried, @batch)
+  claim if @is_busy_on(day) { is_busy(result) }
+
   requested = @requested.get(day) else Quantity(0)
   contributions = @contributions.get(day) else Map<Part, Quantity>()
-  gross = requested.add(sum(contributions.values()))
+  needed = sum(contributions.values())
+  gross = requested.add(needed)
   delivered = @deliveries.get(day) else Quantity(0)
-  supply = supply_for(gross, carried.add(delivered), @batch)
+  on_hand = carried.add(delivered)
+  supply = supply_for(gross, on_hand, @batch)
+  proof {
+    terms = contributions.values().map(term => term.value())
+    same_sum(gross.value(), requested.value(), requested.value(), needed.value(), total(terms))
+    supply_is_least(supply, gross.value(), on_hand.value(), @batch)
+    same_balance(
+      supply.left_over.value(),
+      on_hand.value(),
+      carried.value().plus(delivered.value()),
+      supply.planned.value(),
+      gross.value(),
+    )
+    total_has_term(terms)
+  }
+
   Row {
     day,
     requested,
@@ -64,4 +115,140 @@ fn Flows.row_on(self, day: Int, carried: Quantity) -> Row<Part> {
     ordered: supply.planned,
     left_over: supply.left_over,
   }
+}
+
+pub spec fn Flows.contributions_on(self, day: Int) -> Map<Part, Quantity> {
+  @contributions.get(day) else Map<Part, Quantity>()
+}
+
+pub spec fn Flows.is_busy_on(self, day: Int) -> Bool {
+  value_or_zero(@requested.get(day)).top > 0
+    or value_or_zero(@deliveries.get(day)).top > 0
+    or any _, needed in @contributions_on(day) { needed.value().top > 0 }
+}
+
+pub spec fn is_busy<Part: Key + Copy + Owned>(row: Row<Part>) -> Bool {
+  row.gross.value().top > 0 or row.delivered.value().top > 0
+}
+
+pub spec fn has_day<Part: Key + Copy + Owned>(rows: [Row<Part>], day: Int) -> Bool {
+  any row in rows { row.day == day }
+}
+
+pub spec fn is_earliest_first<Part: Key + Copy + Owned>(rows: [Row<Part>]) -> Bool {
+  every j in 0..rows.size {
+    every i in 0..j { rows[i].day < rows[j].day }
+  }
+}
+
+// Whether the row has its day's request and deliveries, and its gross demand is that request plus
+// the parents' contributions.
+pub spec fn has_totals<Part: Key + Copy + Owned>(
+  row: Row<Part>,
+  requested: ByDay,
+  deliveries: ByDay,
+) -> Bool {
+  opaque
+
+  terms = row.contributions.values().map(term => term.value())
+  row.requested.value().equals(value_or_zero(requested.get(row.day)))
+    and row.delivered.value().equals(value_or_zero(deliveries.get(row.day)))
+    and row.gross.value().equals(row.requested.value().plus(total(terms)))
+}
+
+// Whether each day starts with what the one before left over, or at first with the stock.
+pub spec fn is_carried_forward<Part: Key + Copy + Owned>(
+  rows: [Row<Part>],
+  stock: Quantity,
+  batch: BatchSize?,
+) -> Bool {
+  every i, row in rows {
+    is_met(row, if i == 0 { stock } else { rows[i - 1].left_over }, batch)
+  }
+}
+
+// Whether the day's order is the least that covers its gross demand, and the rest is left over.
+pub spec fn is_met<Part: Key + Copy + Owned>(
+  row: Row<Part>,
+  carried: Quantity,
+  batch: BatchSize?,
+) -> Bool {
+  opaque
+
+  row.left_over.value().equals(after(row, carried.value()))
+    and is_least(row.ordered.value(), row.left_over.value(), batch)
+}
+
+// What's held at the end of a row's day, which would be negative if there were a shortage.
+pub spec fn after<Part: Key + Copy + Owned>(row: Row<Part>, before: Fraction) -> Fraction {
+  before.plus(row.delivered.value()).plus(row.ordered.value()).minus(row.gross.value())
+}
+
+// What someone would hold after living through these days. It doesn't trust their `left_over`.
+pub spec fn held_after<Part: Key + Copy + Owned>(rows: [Row<Part>], stock: Quantity) -> Fraction {
+  claim result.bottom > 0
+
+  last = rows.last() else return stock.value()
+  after(last, held_after(rows[..rows.size - 1], stock))
+}
+
+// What mustn't happen to the user, whatever the rules are: a shortage on any day, or a batch whose
+// own day could have done without it.
+pub spec fn is_just_in_time<Part: Key + Copy + Owned>(
+  rows: [Row<Part>],
+  stock: Quantity,
+  batch: BatchSize?,
+) -> Bool {
+  every i, row in rows {
+    held = held_after(rows[..i + 1], stock)
+    held.top >= 0 and (row.ordered.value().top == 0 or not has_spare(held, batch))
+  }
+}
+
+// The rest is the proof that carrying forward is just in time.
+
+proof fn carrying_is_just_in_time<Part: Key + Copy + Owned>(
+  rows: [Row<Part>],
+  stock: Quantity,
+  batch: BatchSize?,
+) {
+  require is_carried_forward(rows, stock, batch)
+
+  claim is_just_in_time(rows, stock, batch)
+
+  prove every i, row in rows {
+    held = held_after(rows[..i + 1], stock)
+    held.top >= 0 and (row.ordered.value().top == 0 or not has_spare(held, batch))
+  } by {
+    left_over_is_held(rows, stock, batch, i)
+    same_spare(row.left_over.value(), held_after(rows[..i + 1], stock), batch)
+  }
+}
+
+proof fn left_over_is_held<Part: Key + Copy + Owned>(
+  rows: [Row<Part>],
+  stock: Quantity,
+  batch: BatchSize?,
+  at: Int,
+) {
+  require is_carried_forward(rows, stock, batch), 0 <= at < rows.size
+  decreases at
+
+  claim rows[at].left_over.value().equals(held_after(rows[..at + 1], stock))
+
+  if at > 0 { left_over_is_held(rows, stock, batch, at - 1) }
+  row = rows[at]
+  carried = if at == 0 { stock } else { rows[at - 1].left_over }
+  before = held_after(rows[..at], stock)
+  delivered = row.delivered.value()
+  prove is_met(row, carried, batch)
+  prove held_after(rows[..at + 1], stock) == after(row, before)
+  same_sum(carried.value().plus(delivered), carried.value(), before, delivered, delivered)
+  same_balance(
+    row.left_over.value(),
+    carried.value().plus(delivered),
+    before.plus(delivered),
+    row.ordered.value(),
+    row.gross.value(),
+  )
 }
