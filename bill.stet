@@ -1,17 +1,22 @@
 // A bill of materials: which parts go into which, and how many of each.
 
-part planning, scheduling, where_used, proofs/where_used
+part planning, scheduling, where_used, proofs/scheduling, proofs/where_used
 
+import ./days { ByDay }
 import ./edges { Edge, is_named, parents_first }
 import ./fraction { Fraction, same_sum, total, total_grows, whole }
 import ./loops { is_loop, leads_on }
 import ./netting { Supply, does_no_harm, follows_rules, supply_for }
-import ./orders { Order, contributions_by_day, orders_of }
+import ./orders {
+  Order, are_orders_of, contributions_by_day, is_called_for, is_list_for, is_order_of, orders_of,
+}
 import ./quantities { Loop, UnknownPart }
 import ./quantity { Quantity }
 import ./request { Request }
-import ./rows { Flows, Row }
-import ./tally { has_grown, is_total_of, stays_total, value_or_zero }
+import ./rows {
+  Flows, Row, has_day, has_totals, is_busy, is_carried_forward, is_earliest_first, is_just_in_time,
+}
+import ./tally { has_grown, is_product, is_total_of, stays_total, value_or_zero }
 
 // For each part, `parents` has the parts that it goes straight into, and how much of it one unit of
 // each of those needs.

@@ -73,6 +73,12 @@ pub proof fn same_order(a: Fraction, like_a: Fraction, b: Fraction) {
   claim a.is_below(b) == like_a.is_below(b) and b.is_below(a) == b.is_below(like_a)
 }
 
+pub proof fn same_sign(a: Fraction, like_a: Fraction) {
+  require a.bottom > 0, like_a.bottom > 0, a.equals(like_a)
+
+  claim (a.top > 0) == (like_a.top > 0) and (a.top == 0) == (like_a.top == 0)
+}
+
 // Equal fractions can stand in for each other in a sum.
 pub proof fn same_sum(sum: Fraction, a: Fraction, like_a: Fraction, b: Fraction, like_b: Fraction) {
   require a.bottom > 0, b.bottom > 0, a.equals(like_a), b.equals(like_b), sum.equals(a.plus(b))

@@ -111,7 +111,14 @@ fn settle<Part: Key + Copy + Owned>(
   claim adds_up(result, request.demand.get(part)) and is_supplied(result, request, part)
 
   requested = request.demand.get(part) else Quantity(0)
-  gross = requested.add(tally.sum(contributions.values()))
+  needed = tally.sum(contributions.values())
+  gross = requested.add(needed)
+  proof {
+    // The prover finds this by itself, but only after a long search.
+    terms = contributions.values().map(term => term.value())
+    same_sum(gross.value(), requested.value(), requested.value(), needed.value(), total(terms))
+  }
+
   on_hand = request.stock.get(part) else Quantity(0)
   supply = supply_for(gross, on_hand, request.batch_sizes.get(part))
   Line { requested, contributions, gross, supply }
@@ -174,10 +181,4 @@ pub spec fn is_passed_down<Part: Key + Copy + Owned>(
       lines.get(parent) is some(line)
         and is_product(contributions.get(parent), line.supply.planned, per_unit)
     }
-}
-
-pub spec fn is_product(needed: Quantity?, planned: Quantity, per_unit: Quantity) -> Bool {
-  opaque
-
-  value_or_zero(needed).equals(planned.value().times(per_unit.value()))
 }

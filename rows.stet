@@ -1,7 +1,7 @@
 // Takes one part through its days, from the earliest, and orders what each day lacks.
 
 import ./days { ByDay }
-import ./fraction { Fraction, same_balance, same_sum, total, total_has_term }
+import ./fraction { Fraction, same_balance, same_sign, same_sum, total, total_has_term }
 import ./netting { BatchSize, has_spare, is_least, same_spare, supply_for, supply_is_least }
 import ./quantity { Quantity }
 import ./tally { sum, value_or_zero }
@@ -41,8 +41,8 @@ pub fn Flows.rows(self) -> List<Row<Part>> {
     if @is_busy_on(day) { has_day(result, day) }
   }
 
-  claim is_carried_forward(result, @stock, @batch)
-  claim is_just_in_time(result, @stock, @batch)
+  claim is_carried_forward(result, @stock.value(), @batch)
+  claim is_just_in_time(result, @stock.value(), @batch)
 
   var rows = List<Row<Part>>()
   days = @days()
@@ -55,13 +55,14 @@ pub fn Flows.rows(self) -> List<Row<Part>> {
       if @is_busy_on(done) { has_day(rows, done) }
     }
 
-    invariant is_carried_forward(rows, @stock, @batch)
+    invariant is_carried_forward(rows, @stock.value(), @batch)
 
     row = @row_on(day, if rows.last() is some(last) { last.left_over } else { @stock })
+    proof busy_day_has_busy_row(self, row)
     if not row.gross.is_zero() or not row.delivered.is_zero() { rows.push(row) }
   }
 
-  proof carrying_is_just_in_time(rows, @stock, @batch)
+  proof carrying_is_just_in_time(rows, @stock.value(), @batch)
   rows
 }
 
@@ -82,8 +83,7 @@ fn Flows.days(self) -> List<Int> {
 
 fn Flows.row_on(self, day: Int, carried: Quantity) -> Row<Part> {
   claim result.day == day and identical(result.contributions, @contributions_on(day))
-  claim has_totals(result, @requested, @deliveries) and is_met(result, carried, @batch)
-  claim if @is_busy_on(day) { is_busy(result) }
+  claim has_totals(result, @requested, @deliveries) and is_met(result, carried.value(), @batch)
 
   requested = @requested.get(day) else Quantity(0)
   contributions = @contributions.get(day) else Map<Part, Quantity>()
@@ -103,7 +103,6 @@ fn Flows.row_on(self, day: Int, carried: Quantity) -> Row<Part> {
       supply.planned.value(),
       gross.value(),
     )
-    total_has_term(terms)
   }
 
   Row {
@@ -159,23 +158,23 @@ pub spec fn has_totals<Part: Key + Copy + Owned>(
 // Whether each day starts with what the one before left over, or at first with the stock.
 pub spec fn is_carried_forward<Part: Key + Copy + Owned>(
   rows: [Row<Part>],
-  stock: Quantity,
+  stock: Fraction,
   batch: BatchSize?,
 ) -> Bool {
   every i, row in rows {
-    is_met(row, if i == 0 { stock } else { rows[i - 1].left_over }, batch)
+    is_met(row, if i == 0 { stock } else { rows[i - 1].left_over.value() }, batch)
   }
 }
 
 // Whether the day's order is the least that covers its gross demand, and the rest is left over.
 pub spec fn is_met<Part: Key + Copy + Owned>(
   row: Row<Part>,
-  carried: Quantity,
+  carried: Fraction,
   batch: BatchSize?,
 ) -> Bool {
   opaque
 
-  row.left_over.value().equals(after(row, carried.value()))
+  row.left_over.value().equals(after(row, carried))
     and is_least(row.ordered.value(), row.left_over.value(), batch)
 }
 
@@ -185,10 +184,10 @@ pub spec fn after<Part: Key + Copy + Owned>(row: Row<Part>, before: Fraction) ->
 }
 
 // What someone would hold after living through these days. It doesn't trust their `left_over`.
-pub spec fn held_after<Part: Key + Copy + Owned>(rows: [Row<Part>], stock: Quantity) -> Fraction {
-  claim result.bottom > 0
+pub spec fn held_after<Part: Key + Copy + Owned>(rows: [Row<Part>], stock: Fraction) -> Fraction {
+  claim if stock.bottom > 0 { result.bottom > 0 }
 
-  last = rows.last() else return stock.value()
+  last = rows.last() else return stock
   after(last, held_after(rows[..rows.size - 1], stock))
 }
 
@@ -196,7 +195,7 @@ pub spec fn held_after<Part: Key + Copy + Owned>(rows: [Row<Part>], stock: Quant
 // own day could have done without it.
 pub spec fn is_just_in_time<Part: Key + Copy + Owned>(
   rows: [Row<Part>],
-  stock: Quantity,
+  stock: Fraction,
   batch: BatchSize?,
 ) -> Bool {
   every i, row in rows {
@@ -205,14 +204,33 @@ pub spec fn is_just_in_time<Part: Key + Copy + Owned>(
   }
 }
 
-// The rest is the proof that carrying forward is just in time.
+// The rest is the proof that no busy day is dropped, and that carrying forward is just in time.
+
+proof fn busy_day_has_busy_row<Part: Key + Copy + Owned>(flows: Flows<Part>, row: Row<Part>) {
+  require has_totals(row, flows.requested, flows.deliveries)
+  require identical(row.contributions, flows.contributions_on(row.day))
+
+  claim if flows.is_busy_on(row.day) { is_busy(row) }
+
+  terms = row.contributions.values().map(term => term.value())
+  total_has_term(terms)
+  prove every parent, needed in row.contributions {
+    needed.value().top == 0 or total(terms).top > 0
+  } by {
+    if row.contributions.position(parent) is some(at) { prove terms[at] == needed.value() }
+  }
+
+  same_sign(row.requested.value(), value_or_zero(flows.requested.get(row.day)))
+  same_sign(row.delivered.value(), value_or_zero(flows.deliveries.get(row.day)))
+  same_sign(row.gross.value(), row.requested.value().plus(total(terms)))
+}
 
 proof fn carrying_is_just_in_time<Part: Key + Copy + Owned>(
   rows: [Row<Part>],
-  stock: Quantity,
+  stock: Fraction,
   batch: BatchSize?,
 ) {
-  require is_carried_forward(rows, stock, batch)
+  require stock.bottom > 0, is_carried_forward(rows, stock, batch)
 
   claim is_just_in_time(rows, stock, batch)
 
@@ -227,26 +245,26 @@ proof fn carrying_is_just_in_time<Part: Key + Copy + Owned>(
 
 proof fn left_over_is_held<Part: Key + Copy + Owned>(
   rows: [Row<Part>],
-  stock: Quantity,
+  stock: Fraction,
   batch: BatchSize?,
   at: Int,
 ) {
-  require is_carried_forward(rows, stock, batch), 0 <= at < rows.size
+  require stock.bottom > 0, is_carried_forward(rows, stock, batch), 0 <= at < rows.size
   decreases at
 
   claim rows[at].left_over.value().equals(held_after(rows[..at + 1], stock))
 
   if at > 0 { left_over_is_held(rows, stock, batch, at - 1) }
   row = rows[at]
-  carried = if at == 0 { stock } else { rows[at - 1].left_over }
+  carried = if at == 0 { stock } else { rows[at - 1].left_over.value() }
   before = held_after(rows[..at], stock)
   delivered = row.delivered.value()
   prove is_met(row, carried, batch)
   prove held_after(rows[..at + 1], stock) == after(row, before)
-  same_sum(carried.value().plus(delivered), carried.value(), before, delivered, delivered)
+  same_sum(carried.plus(delivered), carried, before, delivered, delivered)
   same_balance(
     row.left_over.value(),
-    carried.value().plus(delivered),
+    carried.plus(delivered),
     before.plus(delivered),
     row.ordered.value(),
     row.gross.value(),

@@ -13,32 +13,225 @@ pub data Schedule<Part: Key + Copy + Owned> {
 // Works out the orders that meet the demand on time. The bill and the request are left as they
 // were.
 pub fn Bill.schedule(self, request: Request<Part>) -> Schedule<Part> fails UnknownPart<Part> {
+  claim succeeds == knows_request(self, request)
+  claim if fails UnknownPart { part } { not @has(part) and is_in_request(part, request) }
+  claim if succeeds { result.rows.keys() == @parents.keys() }
+  claim if succeeds {
+    every part, rows in result.rows { follows_request(rows, request, part) }
+  }
+
+  claim if succeeds {
+    every part, rows in result.rows {
+      is_passed_down_by_day(rows, @parents[part], result.rows, request)
+    }
+  }
+
+  claim if succeeds { has_orders_of(result.orders, result.rows, request) }
+  claim if succeeds { is_sorted_by_start(result.orders, @parents) }
+
   check_request(self, request)
 
   var rows = Map<Part, List<Row<Part>>>(), placed = Map<Part, List<Order<Part>>>()
-  for part, uses in @parents {
-    own_rows = flows_of(part, contributions_by_day(uses, placed), request).rows()
+  for at in 0..@parents.size {
+    invariant rows.size == at and every i in 0..at { rows.key_at(i) == @parents.key_at(i) }
+    invariant placed.size == at and every i in 0..at { placed.key_at(i) == @parents.key_at(i) }
+    invariant are_placed(placed, rows, request)
+    invariant every part, each in rows { follows_request(each, request, part) }
+    invariant every part, each in rows {
+      is_passed_down_by_day(each, @parents[part], rows, request)
+    }
+
+    part = @parents.key_at(at)
+    uses = @parents.value_at(at)
+    prove not rows.has(part) and not placed.has(part)
+    prove every parent, _ in uses { rows.has(parent) }
+    own_rows = settle_by_day(part, uses, placed, request)
+    proof passed_down_by_day(own_rows, uses, placed, rows, request)
     placed[part] = orders_of(part, own_rows, request.lead_times.get(part) else 0)
     rows[part] = own_rows
   }
 
-  // The sort is stable, so orders that start together stay in the bill's order.
-  var orders = List<Order<Part>>()
-  for _, own_orders in placed { orders.extend(own_orders) }
-  orders.sort_by_int(order => order.start)
+  orders = by_start(placed)
+  prove every part: Part { placed.position(part) == @parents.position(part) }
+  proof gathered(orders, placed, rows, request)
   Schedule { rows, orders }
 }
 
-fn flows_of<Part: Key + Copy + Owned>(
+fn settle_by_day<Part: Key + Copy + Owned>(
   part: Part,
-  take contributions: Map<Int, Map<Part, Quantity>>,
+  uses: Map<Part, Quantity>,
+  placed: Map<Part, List<Order<Part>>>,
   request: Request<Part>,
-) -> Flows<Part> {
-  Flows {
+) -> List<Row<Part>> {
+  proved require every _, orders in placed {
+    every order in orders { order.quantity.value().top > 0 }
+  }
+
+  claim follows_request(result, request, part)
+  claim has_contributions(result, uses, placed)
+
+  flows = Flows {
     requested: request.demand_by_day.get(part) else Map(),
-    contributions,
+    contributions: contributions_by_day(uses, placed),
     deliveries: request.deliveries.get(part) else Map(),
     stock: request.stock.get(part) else Quantity(0),
     batch: request.batch_sizes.get(part),
   }
+
+  rows = flows.rows()
+  prove every day, needs in flows.contributions {
+    every parent, _ in needs {
+      any row in rows { row.day == day and row.contributions.has(parent) }
+    }
+  } by {
+    prove is_called_for(needs[parent], parent, day, uses, placed)
+    prove flows.is_busy_on(day)
+  }
+
+  rows
+}
+
+// Returns all of the orders, sorted by start day and then in the order of the Map.
+fn by_start<Part: Key + Copy + Owned>(placed: Map<Part, List<Order<Part>>>) -> List<Order<Part>> {
+  proved require every part, own in placed { is_list_for(own, part) }
+
+  claim has_same_orders(result, placed) and is_sorted_by_start(result, placed)
+
+  var orders = List<Order<Part>>()
+  for at in 0..placed.size {
+    invariant every order in orders {
+      placed.position(order.part) is some(i) and i < at and placed.value_at(i).has(order)
+    }
+
+    invariant every i in 0..at {
+      every order in placed.value_at(i) { orders.has(order) }
+    }
+
+    invariant every j in 0..orders.size {
+      every i in 0..j { is_tie_broken(orders[i], orders[j], placed) }
+    }
+
+    orders.extend(placed.value_at(at))
+  }
+
+  // The sort is stable, so orders that start together stay as they are.
+  orders.sort_by_int(order => order.start)
+  orders
+}
+
+// Whether a part has the rows that its own demand and deliveries call for, and each day's gross
+// demand is netted against what's there and rounded to its batches.
+pub spec fn follows_request<Part: Key + Copy + Owned>(
+  rows: [Row<Part>],
+  request: Request<Part>,
+  part: Part,
+) -> Bool {
+  opaque
+
+  requested = request.demand_by_day.get(part) else ByDay()
+  deliveries = request.deliveries.get(part) else ByDay()
+  stock = value_or_zero(request.stock.get(part))
+  batch = request.batch_sizes.get(part)
+  is_earliest_first(rows)
+    and (every row in rows { has_totals(row, requested, deliveries) and is_busy(row) })
+    and has_days_of(rows, requested)
+    and has_days_of(rows, deliveries)
+    and is_carried_forward(rows, stock, batch)
+    and is_just_in_time(rows, stock, batch)
+}
+
+pub spec fn has_days_of<Part: Key + Copy + Owned>(rows: [Row<Part>], amounts: ByDay) -> Bool {
+  every day, amount in amounts { amount.value().top == 0 or has_day(rows, day) }
+}
+
+// Whether each parent contributes what it orders times its quantity, on the day that the order
+// starts, and nothing else does.
+pub spec fn is_passed_down_by_day<Part: Key + Copy + Owned>(
+  rows: [Row<Part>],
+  uses: Map<Part, Quantity>,
+  all_rows: Map<Part, List<Row<Part>>>,
+  request: Request<Part>,
+) -> Bool {
+  has_only_parents(rows, uses) and every parent, per_unit in uses {
+    all_rows.get(parent) is some(sources)
+      and is_fed_by(rows, parent, per_unit, sources, lead_time_of(request, parent))
+  }
+}
+
+pub spec fn has_only_parents<Part: Key + Copy + Owned>(
+  rows: [Row<Part>],
+  uses: Map<Part, Quantity>,
+) -> Bool {
+  opaque
+
+  every row in rows {
+    every parent, needed in row.contributions { uses.has(parent) and needed.value().top > 0 }
+  }
+}
+
+// Whether this parent's contributions are just those that its own rows, the `sources`, call for.
+pub spec fn is_fed_by<Part: Key + Copy + Owned>(
+  rows: [Row<Part>],
+  parent: Part,
+  per_unit: Quantity,
+  sources: [Row<Part>],
+  lead_time: Int,
+) -> Bool {
+  opaque
+
+  (every row in rows {
+    if row.contributions.get(parent) is some(needed) {
+      any source in sources {
+        row.day == source.day - lead_time and is_product(needed, source.ordered, per_unit)
+      }
+    }
+  })
+    and every source in sources {
+      if source.ordered.value().top > 0 and per_unit.value().top > 0 {
+        any row in rows {
+          row.day == source.day - lead_time and row.contributions.has(parent)
+        }
+      }
+    }
+}
+
+pub spec fn lead_time_of<Part: Key + Copy + Owned>(request: Request<Part>, part: Part) -> Int {
+  request.lead_times.get(part) else 0
+}
+
+// Whether the orders are just those that the rows show.
+pub spec fn has_orders_of<Part: Key + Copy + Owned>(
+  orders: [Order<Part>],
+  all_rows: Map<Part, List<Row<Part>>>,
+  request: Request<Part>,
+) -> Bool {
+  (every order in orders {
+    all_rows.get(order.part) is some(rows)
+      and any row in rows { is_order_of(order, row, lead_time_of(request, order.part)) }
+  })
+    and every part, rows in all_rows {
+      every row in rows {
+        row.ordered.value().top == 0 or any order in orders {
+          order.part == part and is_order_of(order, row, lead_time_of(request, part))
+        }
+      }
+    }
+}
+
+// Whether the orders are sorted by start day, and then as their parts are in `parts`. There are no
+// ties, so no order is listed twice.
+pub spec fn is_sorted_by_start<Part: Key, V>(orders: [Order<Part>], parts: Map<Part, V>) -> Bool {
+  every j in 0..orders.size {
+    every i in 0..j {
+      orders[i].start <= orders[j].start and is_tie_broken(orders[i], orders[j], parts)
+    }
+  }
+}
+
+pub spec fn is_tie_broken<Part: Key, V>(
+  first: Order<Part>,
+  second: Order<Part>,
+  parts: Map<Part, V>,
+) -> Bool {
+  first.start != second.start or comes_before(parts, first.part, second.part)
 }

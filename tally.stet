@@ -63,3 +63,9 @@ pub fn sum(terms: [Quantity]) -> Quantity {
 
   so_far
 }
+
+pub spec fn is_product(needed: Quantity?, planned: Quantity, per_unit: Quantity) -> Bool {
+  opaque
+
+  value_or_zero(needed).equals(planned.value().times(per_unit.value()))
+}
