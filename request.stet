@@ -1,11 +1,13 @@
 // What a plan or a schedule starts from: the demand, the stock on hand, what's on its way, the
 // batch sizes and the lead times.
 
-import ./days { ByDay, Day, LeadTime, add_on, has_grown_on }
+import ./days { ByDay, Day, LeadTime, add_on, has_grown_on, total_for }
+import ./fraction { same_sum }
 import ./netting { BatchSize }
 import ./quantities { DayOutOfRange, EmptyBatch, LeadTimeOutOfRange }
 import ./quantity { Quantity }
-import ./tally { has_grown }
+import ./tally { has_grown, value_or_zero }
+import ./totals { same_value }
 
 pub type Request<Part: Key + Copy + Owned> {
   // Each part's demand on all days together.
@@ -17,6 +19,8 @@ pub type Request<Part: Key + Copy + Owned> {
   pub readonly deliveries: Map<Part, ByDay> = Map(),
   pub readonly lead_times: Map<Part, LeadTime> = Map(),
 }
+  // A plan and a schedule start from the same demand.
+  claim is_same_demand(@demand, @demand_by_day)
 
 pub fn Request.new() -> Request<Part> {
   claim result.demand.is_empty() and result.stock.is_empty() and result.batch_sizes.is_empty()
@@ -33,8 +37,7 @@ pub fn Request.add_demand(edit self, part: Part, quantity: Quantity) {
   claim has_grown_on(old @demand_by_day, @demand_by_day, part, 0, quantity)
   claim identical(self, Request { ..old self, demand: @demand, demand_by_day: @demand_by_day })
 
-  tally.add(edit @demand, part, quantity)
-  add_on(edit @demand_by_day, part, 0, quantity)
+  @record_demand(part, quantity, 0)
 }
 
 // Like `add_demand`, for demand that's due on this day. It's a call of its own so that `add_demand`
@@ -52,8 +55,25 @@ pub fn Request.add_demand_on(edit self, part: Part, quantity: Quantity, day: Int
   claim identical(self, Request { ..old self, demand: @demand, demand_by_day: @demand_by_day })
 
   due = Day.of(day) else fail DayOutOfRange<Part> { part, day }
+  @record_demand(part, quantity, due)
+}
+
+fn Request.record_demand(edit self, part: Part, quantity: Quantity, day: Day) {
+  spec before = self
   tally.add(edit @demand, part, quantity)
-  add_on(edit @demand_by_day, part, due, quantity)
+  add_on(edit @demand_by_day, part, day, quantity)
+  proof {
+    grown = @demand[part].value()
+    earlier = total_for(before.demand_by_day, part)
+    same_sum(
+      grown,
+      value_or_zero(before.demand.get(part)),
+      earlier,
+      quantity.value(),
+      quantity.value(),
+    )
+    same_value(grown, earlier.plus(quantity.value()), total_for(@demand_by_day, part))
+  }
 }
 
 // Says that this much of a part is already on its way, and arrives on this day, on top of any other
@@ -108,4 +128,16 @@ pub fn Request.set_lead_time(edit self, part: Part, days: Int) fails LeadTimeOut
   claim identical(self, Request { ..old self, lead_times: @lead_times })
 
   @lead_times[part] = LeadTime.of(days) else fail LeadTimeOutOfRange<Part> { part, days }
+}
+
+pub spec fn is_same_demand<Part: Key>(
+  demand: Map<Part, Quantity>,
+  by_day: Map<Part, ByDay>,
+) -> Bool {
+  opaque
+
+  every part: Part {
+    demand.has(part) == by_day.has(part)
+      and value_or_zero(demand.get(part)).equals(total_for(by_day, part))
+  }
 }

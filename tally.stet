@@ -2,12 +2,21 @@
 
 import ./fraction { Fraction, total, total_grows, whole }
 import ./quantity { Quantity }
+import ./totals { term_grows }
 
 // Adds to a part's total, which starts at zero.
 pub fn add<Part: Key + Copy + Owned>(edit totals: Map<Part, Quantity>, part: Part, more: Quantity) {
   claim has_grown(old totals, totals, part, more)
+  claim total_of(totals).equals(total_of(old totals).plus(more.value()))
 
+  spec before = totals
   totals[part] = if totals.get(part) is some(sum) { sum.add(more) } else { more }
+  proof if before.position(part) is some(at) {
+    prove terms_of(totals) == terms_of(before).with_item_at(at, totals[part].value())
+    term_grows(terms_of(before), at, more.value(), totals[part].value())
+  } else {
+    prove terms_of(totals) == terms_of(before) + [more.value()]
+  }
 }
 
 // Whether this part's total has grown by `more`, and the others are as they were.
@@ -23,6 +32,12 @@ pub spec fn has_grown<Part: Key>(
       other == part or identical(after.get(other), before.get(other))
     }
 }
+
+pub spec fn terms_of<K: Key>(amounts: Map<K, Quantity>) -> [Fraction] {
+  amounts.values().map(amount => amount.value())
+}
+
+pub spec fn total_of<K: Key>(amounts: Map<K, Quantity>) -> Fraction { total(terms_of(amounts)) }
 
 pub spec fn value_or_zero(held: Quantity?) -> Fraction {
   if held is some(sum) { sum.value() } else { whole(0) }
