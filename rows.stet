@@ -1,10 +1,19 @@
 // Takes one part through its days, from the earliest, and orders what each day lacks.
 
+part proofs/row_totals
+
 import ./days { ByDay }
-import ./fraction { Fraction, same_balance, same_sign, same_sum, total, total_has_term }
-import ./netting { BatchSize, has_spare, is_least, same_spare, supply_for, supply_is_least }
+import ./fraction {
+  Fraction, Whole, same_balance, same_difference, same_order, same_sign, same_sum, total,
+  total_has_term, whole,
+}
+import ./netting {
+  BatchSize, Supply, does_no_harm, follows_rules, has_spare, is_least, same_spare, supply_for,
+  supply_is_least,
+}
 import ./quantity { Quantity }
 import ./tally { sum, value_or_zero }
+import ./totals { are_valid, same_value }
 
 // One part's demand on one day, where it comes from, and how it's met.
 pub data Row<Part: Key + Copy + Owned> {
