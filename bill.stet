@@ -1,10 +1,10 @@
 // A bill of materials: which parts go into which, and how many of each.
 
-part planning, scheduling, where_used, proofs/scheduling, proofs/where_used
+part planning, scheduling, where_used, proofs/plan_is_met, proofs/scheduling, proofs/where_used
 
 import ./days { ByDay }
 import ./edges { Edge, is_named, parents_first }
-import ./fraction { Fraction, same_sum, total, total_grows, whole }
+import ./fraction { Fraction, same_product, same_sign, same_sum, total, total_grows, whole }
 import ./loops { is_loop, leads_on }
 import ./netting { Supply, does_no_harm, follows_rules, supply_for }
 import ./orders {
@@ -12,11 +12,18 @@ import ./orders {
 }
 import ./quantities { Loop, UnknownPart }
 import ./quantity { Quantity }
-import ./request { Request }
+import ./request { Request, is_same_demand }
 import ./rows {
-  Flows, Row, has_day, has_totals, is_busy, is_carried_forward, is_earliest_first, is_just_in_time,
+  Flows, Row, gross_in, has_day, has_totals, is_busy, is_carried_forward, is_earliest_first,
+  is_just_in_time, ordered_in, orders_as_one,
 }
-import ./tally { has_grown, is_product, is_total_of, stays_total, value_or_zero }
+import ./tally {
+  has_grown, is_product, is_total_of, stays_total, terms_of, total_of, value_or_zero,
+}
+import ./totals {
+  are_valid, same_totals, same_value, total_of_equals, total_of_products, total_of_sums,
+  total_of_zeros,
+}
 
 // For each part, `parents` has the parts that it goes straight into, and how much of it one unit of
 // each of those needs.

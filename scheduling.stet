@@ -57,6 +57,29 @@ pub fn Bill.schedule(self, request: Request<Part>) -> Schedule<Part> fails Unkno
   Schedule { rows, orders }
 }
 
+// Without deliveries, dates never change how much: a part's orders add up to exactly what the plan
+// says to get.
+pub proof fn orders_add_up_to_plan<Part: Key + Copy + Owned>(
+  bill: Bill<Part>,
+  request: Request<Part>,
+) {
+  require request.deliveries.is_empty()
+
+  claim if bill.plan(request) returns plan and bill.schedule(request) returns schedule {
+    every part, line in plan {
+      total_ordered(schedule.orders, part).equals(line.supply.planned.value())
+    }
+  }
+
+  if bill.plan(request) returns plan and bill.schedule(request) returns schedule {
+    prove every part, line in plan {
+      total_ordered(schedule.orders, part).equals(line.supply.planned.value())
+    } by {
+      plan_is_met(bill, request, plan, schedule, part)
+    }
+  }
+}
+
 fn settle_by_day<Part: Key + Copy + Owned>(
   part: Part,
   uses: Map<Part, Quantity>,
@@ -234,4 +257,8 @@ pub spec fn is_tie_broken<Part: Key, V>(
   parts: Map<Part, V>,
 ) -> Bool {
   first.start != second.start or comes_before(parts, first.part, second.part)
+}
+
+pub spec fn total_ordered<Part: Key>(orders: [Order<Part>], part: Part) -> Fraction {
+  total(orders.map(order => if order.part == part { order.quantity.value() } else { whole(0) }))
 }

@@ -1,6 +1,6 @@
 // Lemmas about totals of fractions. Nothing here is compiled.
 
-import ./fraction { Fraction, same_product, same_sign, same_sum, total, whole }
+import ./fraction { Fraction, same_sum, total, whole }
 
 pub spec fn are_valid(terms: [Fraction]) -> Bool {
   every term in terms { term.bottom > 0 }
@@ -46,6 +46,14 @@ pub proof fn term_grows(terms: [Fraction], at: Int, more: Fraction, grown: Fract
   prove after.without(at) == terms.without(at)
   same_sum(total(after), rest, rest, grown, terms[at].plus(more))
   same_sum(total(after), rest.plus(terms[at]), total(terms), more, more)
+}
+
+pub proof fn total_of_equals(a: [Fraction], b: [Fraction]) {
+  require are_valid(a), are_valid(b), a.size == b.size, every i, term in a { term.equals(b[i]) }
+
+  claim total(a).equals(total(b))
+
+  total_of_products(a, b, whole(1))
 }
 
 pub proof fn total_of_sums(sums: [Fraction], a: [Fraction], b: [Fraction]) {
