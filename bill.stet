@@ -4,7 +4,7 @@ part planning, scheduling, where_used, proofs/plan_is_met, proofs/scheduling, pr
 
 import ./days { ByDay }
 import ./edges { Edge, is_named, parents_first }
-import ./fraction { Fraction, same_product, same_sign, same_sum, total, total_grows, whole }
+import ./fraction { Fraction, same_product, same_sign, same_sum, total, whole }
 import ./loops { is_loop, leads_on }
 import ./netting { Supply, does_no_harm, follows_rules, supply_for }
 import ./orders {

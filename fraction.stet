@@ -86,19 +86,6 @@ pub proof fn same_sum(sum: Fraction, a: Fraction, like_a: Fraction, b: Fraction,
   claim sum.equals(like_a.plus(like_b))
 }
 
-// Equal fractions can stand in for each other in a difference.
-pub proof fn same_difference(
-  rest: Fraction,
-  a: Fraction,
-  like_a: Fraction,
-  b: Fraction,
-  like_b: Fraction,
-) {
-  require a.bottom > 0, b.bottom > 0, a.equals(like_a), b.equals(like_b), rest.equals(a.minus(b))
-
-  claim rest.equals(like_a.minus(like_b))
-}
-
 // Equal fractions can stand in for each other in what's left after a gain and a loss.
 pub proof fn same_balance(
   left: Fraction,

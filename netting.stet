@@ -90,12 +90,10 @@ pub spec fn has_spare(left_over: Fraction, batch: BatchSize?) -> Bool {
   if batch is some(size) { not left_over.is_below(size.value()) } else { left_over.top > 0 }
 }
 
-pub proof fn same_spare(a: Fraction, like_a: Fraction, batch: BatchSize?) {
+proof fn same_spare(a: Fraction, like_a: Fraction, batch: BatchSize?) {
   require a.bottom > 0, like_a.bottom > 0, a.equals(like_a)
 
   claim has_spare(a, batch) == has_spare(like_a, batch) and (a.top >= 0) == (like_a.top >= 0)
-
-  if batch is some(size) { same_order(a, like_a, size.value()) }
 }
 
 pub proof fn supply_is_least(

@@ -26,10 +26,7 @@ pub fn orders_of<Part: Key + Copy + Owned>(
   claim if is_earliest_first(rows) { is_list_for(result, part) }
 
   var orders = List<Order<Part>>()
-  for at, row in rows {
-    invariant are_orders_of(orders, part, rows[..at], lead_time)
-    invariant if is_earliest_first(rows) { is_list_for(orders, part) }
-
+  for row in rows {
     if row.ordered.is_zero() { continue }
 
     // A bill has at most 2^30 levels, and each goes back by at most 10,000 days.

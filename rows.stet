@@ -4,12 +4,10 @@ part proofs/row_totals
 
 import ./days { ByDay }
 import ./fraction {
-  Fraction, Whole, same_balance, same_difference, same_order, same_sign, same_sum, total,
-  total_has_term, whole,
+  Fraction, Whole, same_balance, same_order, same_sign, same_sum, total, total_has_term, whole,
 }
 import ./netting {
-  BatchSize, Supply, does_no_harm, follows_rules, has_spare, is_least, same_spare, supply_for,
-  supply_is_least,
+  BatchSize, Supply, does_no_harm, follows_rules, has_spare, is_least, supply_for, supply_is_least,
 }
 import ./quantity { Quantity }
 import ./tally { sum, value_or_zero }
@@ -56,15 +54,11 @@ pub fn Flows.rows(self) -> List<Row<Part>> {
   var rows = List<Row<Part>>()
   days = @days()
   for at, day in days {
-    invariant is_earliest_first(rows)
+    // A new row goes after all of the others, and no busy day has been passed over.
     invariant every row in rows { at > 0 and row.day <= days[at - 1] }
-    invariant every row in rows { has_totals(row, @requested, @deliveries) and is_busy(row) }
-    invariant every row in rows { identical(row.contributions, @contributions_on(row.day)) }
     invariant every done in days[..at] {
       if @is_busy_on(done) { has_day(rows, done) }
     }
-
-    invariant is_carried_forward(rows, @stock.value(), @batch)
 
     row = @row_on(day, if rows.last() is some(last) { last.left_over } else { @stock })
     proof busy_day_has_busy_row(self, row)
@@ -248,7 +242,6 @@ proof fn carrying_is_just_in_time<Part: Key + Copy + Owned>(
     held.top >= 0 and (row.ordered.value().top == 0 or not has_spare(held, batch))
   } by {
     left_over_is_held(rows, stock, batch, i)
-    same_spare(row.left_over.value(), held_after(rows[..i + 1], stock), batch)
   }
 }
 
@@ -268,9 +261,6 @@ proof fn left_over_is_held<Part: Key + Copy + Owned>(
   carried = if at == 0 { stock } else { rows[at - 1].left_over.value() }
   before = held_after(rows[..at], stock)
   delivered = row.delivered.value()
-  prove is_met(row, carried, batch)
-  prove held_after(rows[..at + 1], stock) == after(row, before)
-  same_sum(carried.plus(delivered), carried, before, delivered, delivered)
   same_balance(
     row.left_over.value(),
     carried.plus(delivered),

@@ -21,14 +21,11 @@ pub proof fn total_without(terms: [Fraction], at: Int) {
 
   front = terms[..terms.size - 1]
   last = terms[terms.size - 1]
-  if at == terms.size - 1 {
-    prove terms.without(at) == front
-  } else {
+  if at < terms.size - 1 {
     total_without(front, at)
     prove terms.without(at) == front.without(at) + [last]
     rest = total(front.without(at))
     prove total(terms.without(at)) == rest.plus(last)
-    same_sum(total(terms), total(front), rest.plus(terms[at]), last, last)
   }
 }
 
@@ -43,7 +40,6 @@ pub proof fn term_grows(terms: [Fraction], at: Int, more: Fraction, grown: Fract
   rest = total(terms.without(at))
   total_without(terms, at)
   total_without(after, at)
-  prove after.without(at) == terms.without(at)
   same_sum(total(after), rest, rest, grown, terms[at].plus(more))
   same_sum(total(after), rest.plus(terms[at]), total(terms), more, more)
 }
@@ -86,13 +82,6 @@ pub proof fn total_of_products(products: [Fraction], terms: [Fraction], factor: 
   if terms.size > 0 {
     end = terms.size - 1
     total_of_products(products[..end], terms[..end], factor)
-    same_sum(
-      total(products),
-      total(products[..end]),
-      total(terms[..end]).times(factor),
-      products[end],
-      terms[end].times(factor),
-    )
   }
 }
 
@@ -132,19 +121,15 @@ pub proof fn same_totals<K: Exact>(a_keys: [K], a: [Fraction], b_keys: [K], b: [
     end = a.size - 1
     if a[end].top == 0 {
       same_totals(a_keys[..end], a[..end], b_keys, b)
-      same_value(total(a), total(a[..end]), total(b))
     } else {
       prove every at in 0..b.size {
         if identical(a_keys[end], b_keys[at]) and b[at].top != 0 and a[end].equals(b[at]) {
           total(a).equals(total(b))
         }
       } by {
-        still_matched(a_keys, a, b_keys, b, end, at)
-        still_matched(b_keys, b, a_keys, a, at, end)
         same_totals(a_keys.without(end), a.without(end), b_keys.without(at), b.without(at))
         total_without(a, end)
         total_without(b, at)
-        same_sum(total(a), total(a.without(end)), total(b.without(at)), a[end], b[at])
         same_value(total(a), total(b.without(at)).plus(b[at]), total(b))
       }
     }
@@ -157,23 +142,4 @@ pub proof fn total_of_zeros(terms: [Fraction]) {
   claim total(terms).top == 0
 
   if terms.size > 0 { total_of_zeros(terms[..terms.size - 1]) }
-}
-
-proof fn still_matched<K: Exact>(
-  a_keys: [K],
-  a: [Fraction],
-  b_keys: [K],
-  b: [Fraction],
-  from_a: Int,
-  from_b: Int,
-) {
-  require is_matched(a_keys, a, b_keys, b), 0 <= from_a < a.size, 0 <= from_b < b.size
-  require a[from_a].top != 0, identical(a_keys[from_a], b_keys[from_b])
-
-  claim is_matched(
-    a_keys.without(from_a),
-    a.without(from_a),
-    b_keys.without(from_b),
-    b.without(from_b),
-  )
 }

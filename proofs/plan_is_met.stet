@@ -43,7 +43,6 @@ proof fn plan_is_met<Part: Key + Copy + Owned>(
     prove bill.parents.key_at(at) == part and schedule.rows.key_at(at) == part
     rows = schedule.rows[part]
     rows_meet_plan(bill, request, plan, schedule.rows, at)
-    prove follows_request(rows, request, part)
     orders_total(schedule, request, bill.parents, part)
     same_value(
       total_ordered(schedule.orders, part),
@@ -147,10 +146,6 @@ proof fn requested_total<Part: Key + Copy + Owned>(
 
   claim total(rows.map(row => row.requested.value())).equals(total_of(by_day))
 
-  prove every row in rows {
-    row.requested.value().equals(value_or_zero(by_day.get(row.day)))
-  }
-
   total_by_key(rows.map(row => row.day), rows.map(row => row.requested.value()), by_day)
 }
 
@@ -161,19 +156,6 @@ proof fn total_by_key<K: Key + Copy>(keys: [K], terms: [Fraction], amounts: Map<
   require every key, amount in amounts { amount.value().top == 0 or keys.has(key) }
 
   claim total(terms).equals(total_of(amounts))
-
-  prove every i, term in terms {
-    (term.top == 0) == (value_or_zero(amounts.get(keys[i])).top == 0)
-  } by {
-    same_sign(term, value_or_zero(amounts.get(keys[i])))
-  }
-
-  prove every key in keys {
-    if amounts.position(key) is some(at) {
-      identical(amounts.keys()[at], key)
-        and terms_of(amounts)[at] == value_or_zero(amounts.get(key))
-    }
-  }
 
   same_totals(keys, terms, amounts.keys(), terms_of(amounts))
 }
@@ -238,8 +220,6 @@ proof fn share_total<Part: Key + Copy + Owned>(
   same_totals(days, shares, starts, needs)
   total_of_products(needs, ordered_in(sources), factor)
   same_product(total(needs), total(ordered_in(sources)), planned.value(), factor, factor)
-  same_value(total(shares), total(needs), planned.value().times(factor))
-  same_value(total(shares), planned.value().times(factor), value_or_zero(contributions.get(parent)))
 }
 
 spec fn from_parents<Part: Key>(contributions: Map<Part, Quantity>, parents: [Part]) -> Fraction {
@@ -275,8 +255,6 @@ proof fn contributions_total<Part: Key + Copy + Owned>(
   total_of_equals(contributed_in(rows), by_day)
   shares_total(rows, planned, parents)
   total_by_key(parents, parents.map(parent => value_or_zero(planned.get(parent))), planned)
-  same_value(total(contributed_in(rows)), total(by_day), from_parents(planned, parents))
-  same_value(total(contributed_in(rows)), from_parents(planned, parents), total_of(planned))
 }
 
 proof fn shares_total<Part: Key + Copy + Owned>(
@@ -302,7 +280,6 @@ proof fn shares_total<Part: Key + Copy + Owned>(
 
     last_parent(planned, parents)
     total_of_sums(by_day, without_last, shares)
-    prove is_same_share(rows, planned, last)
     same_sum(
       total(by_day),
       total(without_last),

@@ -28,7 +28,6 @@ pub proof fn orders_as_one<Part: Key + Copy + Owned>(
   ordered = total(ordered_in(rows))
   left = left_after(rows, stock, rows.size)
   total_is_least(rows, stock, batch, rows.size)
-  prove rows[..rows.size] == rows
   total_has_term(ordered_in(rows))
   supply_is_least(supply, gross, stock, batch)
   same_change(
@@ -66,15 +65,12 @@ proof fn total_is_least<Part: Key + Copy + Owned>(
     .equals(stock.plus(total(ordered_in(rows[..count]))).minus(total(gross_in(rows[..count]))))
   claim is_least(total(ordered_in(rows[..count])), left_after(rows, stock, count), batch)
 
-  if count == 0 {
-    nothing_is_least(stock, batch)
-  } else {
+  if count > 0 {
     total_is_least(rows, stock, batch, count - 1)
     row = rows[count - 1]
     carried = left_after(rows, stock, count - 1)
     earlier = total(ordered_in(rows[..count - 1]))
     used = total(gross_in(rows[..count - 1]))
-    prove ordered_in(rows[..count]) == ordered_in(rows[..count - 1]) + [row.ordered.value()]
     prove gross_in(rows[..count]) == gross_in(rows[..count - 1]) + [row.gross.value()]
     prove total(ordered_in(rows[..count])) == earlier.plus(row.ordered.value())
     prove total(gross_in(rows[..count])) == used.plus(row.gross.value())
@@ -96,12 +92,6 @@ proof fn total_is_least<Part: Key + Copy + Owned>(
     )
     stays_least(earlier, carried, row.ordered.value(), row.gross.value(), left, batch)
   }
-}
-
-proof fn nothing_is_least(left: Fraction, batch: BatchSize?) {
-  claim is_least(whole(0), left, batch)
-
-  if batch is some(size) { is_multiple(whole(0), Whole { number: 0 }, size.value()) }
 }
 
 proof fn is_multiple(amount: Fraction, count: Whole, step: Fraction) {
@@ -156,10 +146,6 @@ proof fn same_change(
 
   claim a_left.minus(b_left).equals(a.minus(b))
 
-  prove a_left.minus(a).equals(stock.minus(gross))
-  prove b_left.minus(b).equals(stock.minus(like_gross))
-
-  same_difference(b_left.minus(b), stock, stock, like_gross, gross)
   same_value(a_left.minus(a), stock.minus(gross), b_left.minus(b))
 }
 
@@ -199,12 +185,8 @@ proof fn least_is_no_more(
   claim not b.is_below(a)
 
   if b.is_below(a) {
-    prove a.top > 0
     prove not a_left.is_below(a.minus(b))
-    if batch is some(size) {
-      multiples_are_apart(a, b, size.value())
-      prove not a_left.is_below(size.value())
-    }
+    if batch is some(size) { multiples_are_apart(a, b, size.value()) }
   }
 }
 
@@ -220,9 +202,6 @@ proof fn multiples_are_apart(a: Fraction, b: Fraction, step: Fraction) {
       }
     }
   } by {
-    prove a.minus(b).equals(whole(m.number - n.number).times(step))
     same_order(a.minus(b), whole(m.number - n.number).times(step), step)
-    same_sign(a.minus(b), whole(m.number - n.number).times(step))
-    cases m.number > n.number
   }
 }
