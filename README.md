@@ -134,6 +134,8 @@ A day that isn't from -10,000 to 10,000 fails with `DayOutOfRange`, and a lead t
 ## Size and speed
 A plan does one multiplication and one addition for each edge. With 100,000 parts, 950,000 edges and fractional quantities (test/large.stet), making the bill took 0.25 s and planning it 1 s, in 530 MB. Exact numbers can get long, and then each edge takes time and memory in proportion to their length. A part whose 50,000 parents all have different denominators takes 0.6 s. A chain of 3,000 levels of 1.03 reaches 6,000 digits and takes 0.06 s, and one of 20,000 levels takes 2 s and over 1 GB. Where two long fractions meet, the time can grow with the square of their length. An exponent adds at most 400 digits, but `Quantity.read` sets no limit on the digits that are written, and nor does reading JSON, so limit the length of any text from strangers: a decimal of a million digits takes about 8 s. A bill holds up to 2^30 parts and 2^30 edges, and panics beyond that.
 
+A schedule does one multiplication for each contribution that it lists, and sorts each part's days and then the orders. Empty days cost nothing. Scheduling that large bill, with one row for each part, took 1.4 s. A chain of 100 parts with demand on all 20,001 days has two million rows and as many orders, and took 3 s and 2.5 GB.
+
 ## What's proved
 The proofs are checked for parts that are Ints, and cover the calls that return or fail. They don't rule out a panic.
 
@@ -147,7 +149,19 @@ The proofs are checked for parts that are Ints, and cover the calls that return 
 - A part's gross demand is exactly its direct request plus its contributions. Each contribution is what's finally planned for that parent times the quantity for one unit, and no parent that needs any is missing.
 - Stock is taken once, from the whole gross demand, and the rest is rounded once, up to the nearest whole number of batches.
 - Stock plus what's planned always covers the demand. No more stock is used than there is, and no batch is planned that could be done without.
-- Adding demand or stock adds exactly that much to that part, and changes nothing else.
+
+**Requests**
+- Adding demand, stock or a delivery adds exactly that much to that part, and to that day if it has one, and changes nothing else. A part's demand on all days adds up to the demand that a plan uses.
+- A day or a lead time is refused just when it's beyond the limits, and then the request is as it was. A new lead time replaces the earlier one.
+
+**Schedules**
+- A schedule lists every part, in the bill's order. It's refused just when the request names an unknown part, and the refusal names such a part.
+- A part has one row for each day on which its gross demand or its deliveries are above zero, earliest first, and no others. The row has just that day's request and deliveries.
+- Each day's gross demand is exactly that day's request plus its contributions. Each contribution is a parent's order that starts on that day times the quantity for one unit, and none is missing.
+- What's left at the end of a day is the stock, plus all that's been delivered and ordered to be due by then, less the gross demand so far. That's never short.
+- An order is whole batches, and leaves less than a batch at the end of the day that it's due, or nothing if the part has no batch size. So no batch could have waited a day or been done without.
+- The list of orders has just those that the rows show, once each, and none for zero. Each starts one lead time before it's due, and is late just when that's before day 0. They're sorted by start day, and then by the bill's order.
+- If the request has no deliveries, a part's orders add up to exactly what the plan says to get.
 
 **Where a part is used**
 - `where_used` lists everything that contains the part at any depth, and nothing else, with each before its own parents. Each quantity is exactly what expanding that container into a tree would give.
@@ -164,8 +178,10 @@ The proofs are checked for parts that are Ints, and cover the calls that return 
 - That the library's gcd is the greatest common factor, on numbers of up to thousands of bits.
 - Printing quantities, that what's printed reads back, `to_fixed` and JSON.
 - That a short text can't make reading slow or make it panic, and that a bad exponent of any length is refused quickly (test/quick_reading.stet).
-- The order of a part's direct parents, and of their contributions.
+- The order of a part's direct parents, and of their contributions in a plan or a row.
+- The part and the number that `DayOutOfRange` and `LeadTimeOutOfRange` name.
 - That the work follows the edges: a bill may be 100,000 levels deep, have a part with 50,000 parents in as many different fractions, or have 2^200 paths.
+- That a schedule's work follows the edges and the rows, and not the paths or the empty days (tests/shapes.tests and test/quick_scheduling.stet).
 - That combining a long quantity with a short one takes time in proportion to its length (test/long_fractions.stet).
 
-tests/model.tests compares plans, loops and `where_used` on five parts with a slow model that follows every path. tests/random_bills.tests checks the order, loops and `where_used` on up to 40 parts. tests/long_numbers.tests builds long fractions whose lowest terms are known without a gcd. tests/exponents.tests compares each exponent with the same number written out in full. test/importer.sh releases a program that imports the package with five kinds of part, and checks that it needn't prove any of the package's claims.
+tests/model.tests compares plans, loops and `where_used` on five parts with a slow model that follows every path. tests/schedule_model.tests compares schedules with one that visits every day. tests/random_bills.tests checks the order, loops and `where_used` on up to 40 parts, and carries out their schedules' orders. tests/long_numbers.tests builds long fractions whose lowest terms are known without a gcd. tests/exponents.tests compares each exponent with the same number written out in full. test/importer.sh releases a program that imports the package with five kinds of part, and checks that it needn't prove any of the package's claims. test/readme.sh runs the two programs above.
