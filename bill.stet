@@ -8,11 +8,12 @@ import ./fraction { Fraction, same_product, same_sign, same_sum, total, whole }
 import ./loops { is_loop, leads_on }
 import ./netting { Supply, does_no_harm, follows_rules, supply_for }
 import ./orders {
-  Order, are_orders_of, contributions_by_day, is_called_for, is_list_for, is_order_of, orders_of,
+  Order, are_orders_of, contributions_by_day, has_no_zeros, is_called_for, is_list_for, is_order_of,
+  orders_of,
 }
 import ./quantities { Loop, UnknownPart }
 import ./quantity { Quantity }
-import ./request { Request, is_same_demand }
+import ./request { Request }
 import ./rows {
   Flows, Row, gross_in, has_day, has_totals, is_busy, is_carried_forward, is_earliest_first,
   is_just_in_time, ordered_in, orders_as_one,

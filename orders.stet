@@ -43,12 +43,10 @@ pub fn contributions_by_day<Part: Key + Copy + Owned>(
   uses: Map<Part, Quantity>,
   placed: Map<Part, List<Order<Part>>>,
 ) -> Map<Int, Map<Part, Quantity>> {
-  proved require every _, orders in placed {
-    every order in orders { order.quantity.value().top > 0 }
-  }
-
   claim every day, needs in result {
-    every parent, needed in needs { is_called_for(needed, parent, day, uses, placed) }
+    every parent, needed in needs {
+      if has_no_zeros(placed) { is_called_for(needed, parent, day, uses, placed) }
+    }
   }
 
   claim every parent, per_unit in uses {
@@ -59,7 +57,9 @@ pub fn contributions_by_day<Part: Key + Copy + Owned>(
   var by_day = Map<Int, Map<Part, Quantity>>()
   for parent, per_unit in uses {
     invariant every day, needs in by_day {
-      every each, needed in needs { is_called_for(needed, each, day, uses, placed) }
+      every each, needed in needs {
+        if has_no_zeros(placed) { is_called_for(needed, each, day, uses, placed) }
+      }
     }
 
     invariant every each, amount in uses {
@@ -74,7 +74,9 @@ pub fn contributions_by_day<Part: Key + Copy + Owned>(
     spec before = by_day
     for at, order in orders {
       invariant every day, needs in by_day {
-        every each, needed in needs { is_called_for(needed, each, day, uses, placed) }
+        every each, needed in needs {
+          if has_no_zeros(placed) { is_called_for(needed, each, day, uses, placed) }
+        }
       }
 
       invariant every day, needs in before {
@@ -85,7 +87,7 @@ pub fn contributions_by_day<Part: Key + Copy + Owned>(
 
       needed = order.quantity.mul(per_unit)
       prove is_product(needed, order.quantity, per_unit)
-      prove is_called_for(needed, parent, order.start, uses, placed)
+      prove if has_no_zeros(placed) { is_called_for(needed, parent, order.start, uses, placed) }
       by_day.get_or_insert(order.start, Map())[parent] = needed
     }
   }
@@ -124,6 +126,12 @@ pub spec fn are_orders_of<Part: Key + Copy + Owned>(
 pub spec fn is_list_for<Part: Key>(orders: [Order<Part>], part: Part) -> Bool {
   every j, order in orders {
     order.part == part and every i in 0..j { orders[i].start < order.start }
+  }
+}
+
+pub spec fn has_no_zeros<Part: Key>(placed: Map<Part, List<Order<Part>>>) -> Bool {
+  every _, orders in placed {
+    every order in orders { order.quantity.value().top > 0 }
   }
 }
 

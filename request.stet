@@ -19,13 +19,16 @@ pub type Request<Part: Key + Copy + Owned> {
   pub readonly deliveries: Map<Part, ByDay> = Map(),
   pub readonly lead_times: Map<Part, LeadTime> = Map(),
 }
-  // A plan and a schedule start from the same demand.
-  claim is_same_demand(@demand, @demand_by_day)
+  // A plan and a schedule start from the same demand. This is a claim on the methods, since each
+  // importer would have to prove one on the fields again.
+  claim every pub method {
+    if (old self).is_consistent() { @is_consistent() }
+  }
 
 pub fn Request.new() -> Request<Part> {
   claim result.demand.is_empty() and result.stock.is_empty() and result.batch_sizes.is_empty()
   claim result.demand_by_day.is_empty() and result.deliveries.is_empty()
-  claim result.lead_times.is_empty()
+  claim result.lead_times.is_empty() and result.is_consistent()
 
   Request {}
 }
@@ -59,10 +62,12 @@ pub fn Request.add_demand_on(edit self, part: Part, quantity: Quantity, day: Int
 }
 
 fn Request.record_demand(edit self, part: Part, quantity: Quantity, day: Day) {
+  claim if (old self).is_consistent() { @is_consistent() }
+
   spec before = self
   tally.add(edit @demand, part, quantity)
   add_on(edit @demand_by_day, part, day, quantity)
-  proof {
+  proof if before.is_consistent() {
     grown = @demand[part].value()
     earlier = total_for(before.demand_by_day, part)
     same_sum(
@@ -130,10 +135,9 @@ pub fn Request.set_lead_time(edit self, part: Part, days: Int) fails LeadTimeOut
   @lead_times[part] = LeadTime.of(days) else fail LeadTimeOutOfRange<Part> { part, days }
 }
 
-pub spec fn is_same_demand<Part: Key>(
-  demand: Map<Part, Quantity>,
-  by_day: Map<Part, ByDay>,
-) -> Bool {
+pub spec fn Request.is_consistent(self) -> Bool { is_same_demand(@demand, @demand_by_day) }
+
+spec fn is_same_demand<Part: Key>(demand: Map<Part, Quantity>, by_day: Map<Part, ByDay>) -> Bool {
   opaque
 
   every part: Part {

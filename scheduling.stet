@@ -45,12 +45,14 @@ pub fn Bill.schedule(self, request: Request<Part>) -> Schedule<Part> fails Unkno
     uses = @parents.value_at(at)
     prove not rows.has(part) and not placed.has(part)
     prove every parent, _ in uses { rows.has(parent) }
+    prove has_no_zeros(placed)
     own_rows = settle_by_day(part, uses, placed, request)
     proof passed_down_by_day(own_rows, uses, placed, rows, request)
     placed[part] = orders_of(part, own_rows, request.lead_times.get(part) else 0)
     rows[part] = own_rows
   }
 
+  prove every part, own in placed { is_list_for(own, part) }
   orders = by_start(placed)
   prove every part: Part { placed.position(part) == @parents.position(part) }
   proof gathered(orders, placed, rows, request)
@@ -64,6 +66,9 @@ pub proof fn orders_add_up_to_plan<Part: Key + Copy + Owned>(
   request: Request<Part>,
 ) {
   require request.deliveries.is_empty()
+
+  // This holds of every request that can be made, as request.stet claims.
+  require request.is_consistent()
 
   claim if bill.plan(request) returns plan and bill.schedule(request) returns schedule {
     every part, line in plan {
@@ -86,12 +91,8 @@ fn settle_by_day<Part: Key + Copy + Owned>(
   placed: Map<Part, List<Order<Part>>>,
   request: Request<Part>,
 ) -> List<Row<Part>> {
-  proved require every _, orders in placed {
-    every order in orders { order.quantity.value().top > 0 }
-  }
-
   claim follows_request(result, request, part)
-  claim has_contributions(result, uses, placed)
+  claim if has_no_zeros(placed) { has_contributions(result, uses, placed) }
 
   flows = Flows {
     requested: request.demand_by_day.get(part) else Map(),
@@ -104,7 +105,9 @@ fn settle_by_day<Part: Key + Copy + Owned>(
   rows = flows.rows()
   prove every day, needs in flows.contributions {
     every parent, _ in needs {
-      any row in rows { row.day == day and row.contributions.has(parent) }
+      if has_no_zeros(placed) {
+        any row in rows { row.day == day and row.contributions.has(parent) }
+      }
     }
   } by {
     prove is_called_for(needs[parent], parent, day, uses, placed)
@@ -116,14 +119,18 @@ fn settle_by_day<Part: Key + Copy + Owned>(
 
 // Returns all of the orders, sorted by start day and then in the order of the Map.
 fn by_start<Part: Key + Copy + Owned>(placed: Map<Part, List<Order<Part>>>) -> List<Order<Part>> {
-  proved require every part, own in placed { is_list_for(own, part) }
+  spec are_lists = every part, own in placed { is_list_for(own, part) }
 
-  claim has_same_orders(result, placed) and is_sorted_by_start(result, placed)
+  claim if are_lists {
+    has_same_orders(result, placed) and is_sorted_by_start(result, placed)
+  }
 
   var orders = List<Order<Part>>()
   for at in 0..placed.size {
     invariant every order in orders {
-      placed.position(order.part) is some(i) and i < at and placed.value_at(i).has(order)
+      if are_lists {
+        placed.position(order.part) is some(i) and i < at and placed.value_at(i).has(order)
+      }
     }
 
     invariant every i in 0..at {
@@ -131,7 +138,9 @@ fn by_start<Part: Key + Copy + Owned>(placed: Map<Part, List<Order<Part>>>) -> L
     }
 
     invariant every j in 0..orders.size {
-      every i in 0..j { is_tie_broken(orders[i], orders[j], placed) }
+      every i in 0..j {
+        if are_lists { is_tie_broken(orders[i], orders[j], placed) }
+      }
     }
 
     orders.extend(placed.value_at(at))

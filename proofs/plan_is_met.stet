@@ -11,6 +11,7 @@ spec fn are_results<Part: Key + Copy + Owned>(
   all_rows: Map<Part, List<Row<Part>>>,
 ) -> Bool {
   request.deliveries.is_empty()
+    and request.is_consistent()
     and plan.keys() == bill.parents.keys()
     and all_rows.keys() == bill.parents.keys()
     and (every part, line in plan {
@@ -101,7 +102,9 @@ proof fn part_meets_plan<Part: Key + Copy + Owned>(
   request: Request<Part>,
   part: Part,
 ) {
-  require request.deliveries.is_empty(), follows_request(rows, request, part)
+  require request.deliveries.is_empty(),
+    request.is_consistent(),
+    follows_request(rows, request, part)
   require adds_up(line, request.demand.get(part)), is_supplied(line, request, part)
   require total(contributed_in(rows)).equals(total_of(line.contributions))
 
@@ -112,7 +115,6 @@ proof fn part_meets_plan<Part: Key + Copy + Owned>(
   requested = rows.map(row => row.requested.value())
   prove every row in rows { has_totals(row, by_day, deliveries) }
   requested_total(rows, by_day, deliveries)
-  prove is_same_demand(request.demand, request.demand_by_day)
   demand = value_or_zero(request.demand.get(part))
   prove total_of(by_day).equals(demand)
   same_value(total(requested), total_of(by_day), demand)

@@ -47,3 +47,6 @@ test "$(out/main | uniq)" = "true 2 1/3 -4"
 # A guard that needs a claim has the importer prove that claim for its own kind of part, which is
 # slow and may fail for a kind that isn't tried here. So no guard in generic code may need one.
 if grep "that claims prove" release.log; then exit 1; fi
+
+# A `proved require` or a claim on a type's fields can have the same effect.
+if grep "^deps/.*: proved" release.log; then exit 1; fi
