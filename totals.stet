@@ -23,6 +23,8 @@ pub proof fn total_without(terms: [Fraction], at: Int) {
   last = terms[terms.size - 1]
   if at < terms.size - 1 {
     total_without(front, at)
+
+    // Taking out an earlier term leaves the last one at the end.
     prove terms.without(at) == front.without(at) + [last]
     rest = total(front.without(at))
     prove total(terms.without(at)) == rest.plus(last)
