@@ -35,6 +35,13 @@ pub DayOutOfRange<Part: Shown> is Shown {
   fn text(self) -> Text { "day {@day} for {@part} isn't from -10,000 to 10,000" }
 }
 
+// A day that was to be closed isn't from -10,000 to 10,000.
+pub data ClosedDayOutOfRange { day: Int }
+
+pub ClosedDayOutOfRange is Shown {
+  fn text(self) -> Text { "closed day {@day} isn't from -10,000 to 10,000" }
+}
+
 // A lead time isn't from 0 to 10,000 days.
 pub data LeadTimeOutOfRange<Part> { part: Part, days: Int }
 

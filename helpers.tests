@@ -18,7 +18,7 @@ pub fn edges_of(text: Str) -> List<Edge<Text>> {
 pub fn bill_of(text: Str) -> Bill<Text> { Bill.new(edges_of(text)) }
 
 // Reads entries such as "want 10 bike, have 3 wheel, batch 100 spoke", and with dates,
-// "want 10 bike on 12, get 14 bolt on 7, lead 2 bike".
+// "want 10 bike on 12, get 14 bolt on 7, lead 2 bike, close 5".
 pub fn request_of(text: Str) -> Request<Text> {
   var request = Request<Text>()
   for entry in text.split(',') {
@@ -31,6 +31,7 @@ pub fn request_of(text: Str) -> Request<Text> {
       ["have", quantity, part] => request.add_stock(part, amount(quantity))
       ["batch", size, part] => request.set_batch_size(part, amount(size))
       ["lead", days, part] => request.set_lead_time(part, number(days))
+      ["close", day] => request.close_day(number(day))
       else => panic("a test's request is valid")
     }
   }

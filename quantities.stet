@@ -10,6 +10,7 @@ part failures
 must only panic explicitly
 
 import ./bill
+import ./calendar
 import ./days
 import ./edges
 import ./fraction
@@ -32,14 +33,20 @@ pub type Bill<Part: Key + Copy + Owned> = bill.Bill<Part>
 // One unit of the parent needs this quantity of the child.
 pub type Edge<Part> = edges.Edge<Part>
 
-// The demand, stock, deliveries, batch sizes and lead times to plan or schedule for.
+// The demand, stock, deliveries, batch sizes, lead times and closed days to plan or schedule for.
 pub type Request<Part: Key + Copy + Owned> = request.Request<Part>
 
 // A Quantity that isn't zero.
 pub type BatchSize = netting.BatchSize
 
+// From -10,000 to 10,000, where 0 is today.
+pub type Day = days.Day
+
 // From 0 to 10,000 days.
 pub type LeadTime = days.LeadTime
+
+// The days that a request has closed.
+pub type Calendar = calendar.Calendar
 
 // What `bill.plan(request)` returns: a Map with a Line for every part, parents first.
 pub type Plan<Part: Key + Copy + Owned> = bill.Plan<Part>

@@ -1,10 +1,11 @@
 // What a plan or a schedule starts from: the demand, the stock on hand, what's on its way, the
-// batch sizes and the lead times.
+// batch sizes, the lead times and the closed days.
 
+import ./calendar { Calendar }
 import ./days { ByDay, Day, LeadTime, add_on, has_grown_on, total_for }
 import ./fraction { same_sum }
 import ./netting { BatchSize }
-import ./quantities { DayOutOfRange, EmptyBatch, LeadTimeOutOfRange }
+import ./quantities { ClosedDayOutOfRange, DayOutOfRange, EmptyBatch, LeadTimeOutOfRange }
 import ./quantity { Quantity }
 import ./tally { has_grown, value_or_zero }
 import ./totals { same_value }
@@ -18,6 +19,7 @@ pub type Request<Part: Key + Copy + Owned> {
   pub readonly demand_by_day: Map<Part, ByDay> = Map(),
   pub readonly deliveries: Map<Part, ByDay> = Map(),
   pub readonly lead_times: Map<Part, LeadTime> = Map(),
+  pub readonly calendar: Calendar = Calendar(),
 }
   // A plan and a schedule start from the same demand. This is a claim on the methods, since each
   // importer would have to prove one on the fields again.
@@ -28,7 +30,8 @@ pub type Request<Part: Key + Copy + Owned> {
 pub fn Request.new() -> Request<Part> {
   claim result.demand.is_empty() and result.stock.is_empty() and result.batch_sizes.is_empty()
   claim result.demand_by_day.is_empty() and result.deliveries.is_empty()
-  claim result.lead_times.is_empty() and result.is_consistent()
+  claim result.lead_times.is_empty() and result.calendar.closed.is_empty()
+  claim result.is_consistent()
 
   Request {}
 }
@@ -133,6 +136,22 @@ pub fn Request.set_lead_time(edit self, part: Part, days: Int) fails LeadTimeOut
   claim identical(self, Request { ..old self, lead_times: @lead_times })
 
   @lead_times[part] = LeadTime.of(days) else fail LeadTimeOutOfRange<Part> { part, days }
+}
+
+// Says that no order for any part can start on this day. Closing it again changes nothing.
+pub fn Request.close_day(edit self, day: Int) fails ClosedDayOutOfRange {
+  claim succeeds == (-10_000 <= day <= 10_000)
+  claim if fails ClosedDayOutOfRange { day: named } { named == day and identical(self, old self) }
+  claim if succeeds {
+    every other: Int {
+      @calendar.is_closed(other) == (other == day or (old @calendar).is_closed(other))
+    }
+  }
+
+  claim identical(self, Request { ..old self, calendar: @calendar })
+
+  closed = Day.of(day) else fail ClosedDayOutOfRange { day }
+  @calendar.close(closed)
 }
 
 pub spec fn Request.is_consistent(self) -> Bool { is_same_demand(@demand, @demand_by_day) }

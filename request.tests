@@ -71,3 +71,23 @@ expect "{DayOutOfRange<Text> { part: "bike", day: 10_001 }}"
 
 expect "{LeadTimeOutOfRange<Text> { part: "bike", days: -1 }}"
   == "the lead time of bike is -1, which isn't from 0 to 10,000"
+
+test "days may be closed in any order, and twice is the same as once" {
+  request = request_of("close 10, close 10000, close 9, close -10000, close 10")
+  expect request.calendar.closed == [-10_000, 9, 10, 10_000]
+  expect request == request_of("close -10000, close 9, close 10, close 10000")
+}
+
+test "closing a day beyond the limits is refused, and changes nothing" {
+  before = request_of("want 1 bike on 4, close 4")
+  var request = copy before
+  given = each(-10_001, 10_001, Int.min_value(), Int.max_value())
+  request.close_day(given) catch ClosedDayOutOfRange { day } {
+    expect day == given and request == before
+    return
+  }
+
+  panic("the day wasn't refused")
+}
+
+expect "{ClosedDayOutOfRange { day: 10_001 }}" == "closed day 10001 isn't from -10,000 to 10,000"
