@@ -23,6 +23,17 @@ internal fn Calendar.close(edit self, day: Day) {
   if @closed.get(at) != day { @closed.insert(at, day) }
 }
 
+// Returns this day if it's open, and otherwise the nearest open day before it. It doesn't step back
+// through the closed days, since thousands of orders may fall in a run of thousands of them.
+internal fn Calendar.open_on_or_before(self, day: Int) -> Int {
+  at = @closed.partition_point(each => each < day)
+  if @closed.get(at) != day { return day }
+
+  // A closed day is in an earlier run if it's further back in days than it is in the list.
+  run_start = at.partition_point(i => @closed[at] - @closed[i] > at - i)
+  @closed[run_start] - 1
+}
+
 pub spec fn Calendar.is_closed(self, day: Int) -> Bool {
   any each in @closed { each == day }
 }
