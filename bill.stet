@@ -8,8 +8,8 @@ import ./fraction { Fraction, same_product, same_sign, same_sum, total, whole }
 import ./loops { is_loop, leads_on }
 import ./netting { Supply, does_no_harm, follows_rules, supply_for }
 import ./orders {
-  Order, are_orders_of, contributions_by_day, has_no_zeros, is_called_for, is_list_for, is_order_of,
-  orders_of,
+  Order, contributions_by_day, has_no_zeros, is_called_for, is_order_of, is_started_by, orders_of,
+  started_by_day, starting_on,
 }
 import ./quantities { Loop, UnknownPart }
 import ./quantity { Quantity }

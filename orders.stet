@@ -1,9 +1,10 @@
 // The orders that a part's rows call for, and what they need of its children.
 
-import ./days { LeadTime }
+import ./days { ByDay, LeadTime }
+import ./fraction { Fraction }
 import ./quantity { Quantity }
 import ./rows { Row, is_earliest_first }
-import ./tally { is_product }
+import ./tally { is_product, is_total_of }
 
 pub data Order<Part> {
   part: Part,
@@ -29,53 +30,70 @@ pub fn orders_of<Part: Key + Copy + Owned>(
   for row in rows {
     if row.ordered.is_zero() { continue }
 
-    // A bill has at most 2^30 levels, and each goes back by at most 10,000 days.
-    start = row.day.checked_sub(lead_time) else panic("a schedule's days fit in an Int")
+    start = start_day(row.day, lead_time)
     orders.push(Order { part, quantity: row.ordered, start, due: row.day, is_late: start < 0 })
   }
 
   orders
 }
 
-// Returns what each parent needs of a part on each day, given the part's `uses` and the orders that
-// have been placed for its parents.
+// Returns how much of a part is started on each day, by all of its orders together.
+pub fn started_by_day<Part: Key + Copy + Owned>(rows: [Row<Part>], lead_time: LeadTime) -> ByDay {
+  claim is_started_by(result, rows, lead_time)
+
+  var started = ByDay()
+  for row in rows {
+    if row.ordered.is_zero() { continue }
+    tally.add(edit started, start_day(row.day, lead_time), row.ordered)
+  }
+
+  started
+}
+
+fn start_day(due: Int, lead_time: LeadTime) -> Int {
+  // A bill has at most 2^30 levels, and each goes back by at most 10,000 days.
+  due.checked_sub(lead_time) else panic("a schedule's days fit in an Int")
+}
+
+// Returns what each parent needs of a part on each day, given the part's `uses` and how much of
+// each parent is started on each day.
 pub fn contributions_by_day<Part: Key + Copy + Owned>(
   uses: Map<Part, Quantity>,
-  placed: Map<Part, List<Order<Part>>>,
+  started: Map<Part, ByDay>,
 ) -> Map<Int, Map<Part, Quantity>> {
   claim every day, needs in result {
     every parent, needed in needs {
-      if has_no_zeros(placed) { is_called_for(needed, parent, day, uses, placed) }
+      if has_no_zeros(started) { is_called_for(needed, parent, day, uses, started) }
     }
   }
 
   claim every parent, per_unit in uses {
     per_unit.is_zero()
-      or (placed.get(parent) is some(orders) and are_listed(orders, parent, result))
+      or (started.get(parent) is some(starts) and are_listed(starts, parent, result))
   }
 
   var by_day = Map<Int, Map<Part, Quantity>>()
   for parent, per_unit in uses {
     invariant every day, needs in by_day {
       every each, needed in needs {
-        if has_no_zeros(placed) { is_called_for(needed, each, day, uses, placed) }
+        if has_no_zeros(started) { is_called_for(needed, each, day, uses, started) }
       }
     }
 
     invariant every each, amount in uses {
       _rest.has(each)
         or amount.is_zero()
-        or (placed.get(each) is some(orders) and are_listed(orders, each, by_day))
+        or (started.get(each) is some(starts) and are_listed(starts, each, by_day))
     }
 
-    // An edge of zero adds to no row, so it mustn't cost a pass over the parent's orders.
+    // An edge of zero adds to no row, so it mustn't cost a pass over the parent's days.
     if per_unit.is_zero() { continue }
-    orders = placed.get(parent) else panic("a parent is settled before its child")
+    starts = started.get(parent) else panic("a parent is settled before its child")
     spec before = by_day
-    for at, order in orders {
+    for start, quantity in starts {
       invariant every day, needs in by_day {
         every each, needed in needs {
-          if has_no_zeros(placed) { is_called_for(needed, each, day, uses, placed) }
+          if has_no_zeros(started) { is_called_for(needed, each, day, uses, started) }
         }
       }
 
@@ -83,12 +101,14 @@ pub fn contributions_by_day<Part: Key + Copy + Owned>(
         every each, _ in needs { by_day.get(day) is some(now) and now.has(each) }
       }
 
-      invariant are_listed(orders[..at], parent, by_day)
+      invariant every day, _ in starts {
+        _rest.has(day) or (by_day.get(day) is some(needs) and needs.has(parent))
+      }
 
-      needed = order.quantity.mul(per_unit)
-      prove is_product(needed, order.quantity, per_unit)
-      prove if has_no_zeros(placed) { is_called_for(needed, parent, order.start, uses, placed) }
-      by_day.get_or_insert(order.start, Map())[parent] = needed
+      needed = quantity.mul(per_unit)
+      prove is_product(needed, quantity, per_unit)
+      prove if has_no_zeros(started) { is_called_for(needed, parent, start, uses, started) }
+      by_day.get_or_insert(start, Map())[parent] = needed
     }
   }
 
@@ -129,35 +149,60 @@ pub spec fn is_list_for<Part: Key>(orders: [Order<Part>], part: Part) -> Bool {
   }
 }
 
-pub spec fn has_no_zeros<Part: Key>(placed: Map<Part, List<Order<Part>>>) -> Bool {
-  every _, orders in placed {
-    every order in orders { order.quantity.value().top > 0 }
+// The quantities of the rows' orders that start on this day.
+pub spec fn starting_on<Part: Key + Copy + Owned>(
+  day: Int,
+  rows: [Row<Part>],
+  lead_time: Int,
+) -> [Fraction] {
+  rows
+    .filter(row => row.ordered.value().top > 0 and row.day - lead_time == day)
+    .map(row => row.ordered.value())
+}
+
+// Whether `starts` has just the days on which the rows' orders start, each with their total.
+pub spec fn is_started_by<Part: Key + Copy + Owned>(
+  starts: ByDay,
+  rows: [Row<Part>],
+  lead_time: Int,
+) -> Bool {
+  (every day: Int {
+    is_total_of(starts.get(day), starting_on(day, rows, lead_time))
+  })
+    and (every _, quantity in starts { quantity.value().top > 0 })
+    and every row in rows {
+      row.ordered.value().top == 0 or any day, _ in starts { day == row.day - lead_time }
+    }
+}
+
+pub spec fn has_no_zeros<Part: Key>(started: Map<Part, ByDay>) -> Bool {
+  every _, starts in started {
+    every _, quantity in starts { quantity.value().top > 0 }
   }
 }
 
-// Whether this is what an order of the parent's needs, and that order starts on this day.
+// Whether this is what the parent needs for all that it starts on this day.
 pub spec fn is_called_for<Part: Key + Copy + Owned>(
   needed: Quantity,
   parent: Part,
   day: Int,
   uses: Map<Part, Quantity>,
-  placed: Map<Part, List<Order<Part>>>,
+  started: Map<Part, ByDay>,
 ) -> Bool {
   opaque
 
   uses.get(parent) is some(per_unit)
     and needed.value().top > 0
-    and placed.get(parent) is some(orders)
-    and any order in orders {
-      order.start == day and is_product(needed, order.quantity, per_unit)
-    }
+    and started.get(parent) is some(starts)
+    and starts.get(day) is some(quantity)
+    and is_product(needed, quantity, per_unit)
 }
 
 // Whether the parent has a contribution on each day that one of its orders starts.
 pub spec fn are_listed<Part: Key + Copy + Owned>(
-  orders: [Order<Part>],
+  starts: ByDay,
   parent: Part,
   by_day: Map<Int, Map<Part, Quantity>>,
 ) -> Bool {
-  every order in orders { by_day.get(order.start) is some(needs) and needs.has(parent) }
+  every day, _ in starts { by_day.get(day) is some(needs) and needs.has(parent) }
 }

@@ -31,11 +31,10 @@ pub fn Bill.schedule(self, request: Request<Part>) -> Schedule<Part> fails Unkno
 
   check_request(self, request)
 
-  var rows = Map<Part, List<Row<Part>>>(), placed = Map<Part, List<Order<Part>>>()
+  var rows = Map<Part, List<Row<Part>>>(), started = Map<Part, ByDay>()
   for at in 0..@parents.size {
     invariant rows.size == at and every i in 0..at { rows.key_at(i) == @parents.key_at(i) }
-    invariant placed.size == at and every i in 0..at { placed.key_at(i) == @parents.key_at(i) }
-    invariant are_placed(placed, rows, request)
+    invariant are_started(started, rows, request)
     invariant every part, each in rows { follows_request(each, request, part) }
     invariant every part, each in rows {
       is_passed_down_by_day(each, @parents[part], rows, request)
@@ -43,19 +42,17 @@ pub fn Bill.schedule(self, request: Request<Part>) -> Schedule<Part> fails Unkno
 
     part = @parents.key_at(at)
     uses = @parents.value_at(at)
-    prove not rows.has(part) and not placed.has(part)
+    prove not rows.has(part) and not started.has(part)
     prove every parent, _ in uses { rows.has(parent) }
-    prove has_no_zeros(placed)
-    own_rows = settle_by_day(part, uses, placed, request)
-    proof passed_down_by_day(own_rows, uses, placed, rows, request)
-    placed[part] = orders_of(part, own_rows, request.lead_times.get(part) else 0)
+    prove has_no_zeros(started)
+    own_rows = settle_by_day(part, uses, started, request)
+    proof passed_down_by_day(own_rows, uses, started, rows, request)
+    started[part] = started_by_day(own_rows, request.lead_times.get(part) else 0)
     rows[part] = own_rows
   }
 
-  prove every part, own in placed { is_list_for(own, part) }
-  orders = by_start(placed)
-  prove every part: Part { placed.position(part) == @parents.position(part) }
-  proof gathered(orders, placed, rows, request)
+  orders = by_start(rows, request)
+  prove every part: Part { rows.position(part) == @parents.position(part) }
   Schedule { rows, orders }
 }
 
@@ -88,15 +85,15 @@ pub proof fn orders_add_up_to_plan<Part: Key + Copy + Owned>(
 fn settle_by_day<Part: Key + Copy + Owned>(
   part: Part,
   uses: Map<Part, Quantity>,
-  placed: Map<Part, List<Order<Part>>>,
+  started: Map<Part, ByDay>,
   request: Request<Part>,
 ) -> List<Row<Part>> {
   claim follows_request(result, request, part)
-  claim if has_no_zeros(placed) { has_contributions(result, uses, placed) }
+  claim if has_no_zeros(started) { has_contributions(result, uses, started) }
 
   flows = Flows {
     requested: request.demand_by_day.get(part) else Map(),
-    contributions: contributions_by_day(uses, placed),
+    contributions: contributions_by_day(uses, started),
     deliveries: request.deliveries.get(part) else Map(),
     stock: request.stock.get(part) else Quantity(0),
     batch: request.batch_sizes.get(part),
@@ -105,12 +102,12 @@ fn settle_by_day<Part: Key + Copy + Owned>(
   rows = flows.rows()
   prove every day, needs in flows.contributions {
     every parent, _ in needs {
-      if has_no_zeros(placed) {
+      if has_no_zeros(started) {
         any row in rows { row.day == day and row.contributions.has(parent) }
       }
     }
   } by {
-    prove is_called_for(needs[parent], parent, day, uses, placed)
+    prove is_called_for(needs[parent], parent, day, uses, started)
     prove flows.is_busy_on(day)
   }
 
@@ -118,32 +115,31 @@ fn settle_by_day<Part: Key + Copy + Owned>(
 }
 
 // Returns all of the orders, sorted by start day and then in the order of the Map.
-fn by_start<Part: Key + Copy + Owned>(placed: Map<Part, List<Order<Part>>>) -> List<Order<Part>> {
-  spec are_lists = every part, own in placed { is_list_for(own, part) }
+fn by_start<Part: Key + Copy + Owned>(
+  all_rows: Map<Part, List<Row<Part>>>,
+  request: Request<Part>,
+) -> List<Order<Part>> {
+  spec are_in_order = every _, rows in all_rows { is_earliest_first(rows) }
 
-  claim if are_lists {
-    has_same_orders(result, placed) and is_sorted_by_start(result, placed)
-  }
+  claim has_orders_of(result, all_rows, request)
+  claim if are_in_order { is_sorted_by_start(result, all_rows) }
 
   var orders = List<Order<Part>>()
-  for at in 0..placed.size {
+  for at in 0..all_rows.size {
     invariant every order in orders {
-      if are_lists {
-        placed.position(order.part) is some(i) and i < at and placed.value_at(i).has(order)
+      all_rows.position(order.part) is some(i) and i < at and any row in all_rows.value_at(i) {
+        is_order_of(order, row, lead_time_of(request, order.part))
       }
-    }
-
-    invariant every i in 0..at {
-      every order in placed.value_at(i) { orders.has(order) }
     }
 
     invariant every j in 0..orders.size {
       every i in 0..j {
-        if are_lists { is_tie_broken(orders[i], orders[j], placed) }
+        if are_in_order { is_tie_broken(orders[i], orders[j], all_rows) }
       }
     }
 
-    orders.extend(placed.value_at(at))
+    part = all_rows.key_at(at)
+    orders.append(orders_of(part, all_rows.value_at(at), request.lead_times.get(part) else 0))
   }
 
   // The sort is stable, so orders that start together stay as they are.
@@ -212,11 +208,8 @@ pub spec fn is_fed_by<Part: Key + Copy + Owned>(
   opaque
 
   (every row in rows {
-    if row.contributions.get(parent) is some(needed) {
-      any source in sources {
-        row.day == source.day - lead_time and is_product(needed, source.ordered, per_unit)
-      }
-    }
+    made = total(starting_on(row.day, sources, lead_time))
+    value_or_zero(row.contributions.get(parent)).equals(made.times(per_unit.value()))
   })
     and every source in sources {
       if source.ordered.value().top > 0 and per_unit.value().top > 0 {
