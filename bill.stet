@@ -2,6 +2,7 @@
 
 part planning, scheduling, where_used, proofs/plan_is_met, proofs/scheduling, proofs/where_used
 
+import ./calendar { Calendar }
 import ./days { ByDay }
 import ./edges { Edge, is_named, parents_first }
 import ./fraction { Fraction, same_product, same_sign, same_sum, total, whole }

@@ -37,3 +37,10 @@ internal fn Calendar.open_on_or_before(self, day: Int) -> Int {
 pub spec fn Calendar.is_closed(self, day: Int) -> Bool {
   any each in @closed { each == day }
 }
+
+// The nearest open day on or before this one, found by stepping back.
+pub spec fn Calendar.last_open(self, day: Int) -> Int {
+  decreases day + 10_001
+
+  if @is_closed(day) { @last_open(day - 1) } else { day }
+}

@@ -1,5 +1,6 @@
 // The orders that a part's rows call for, and what they need of its children.
 
+import ./calendar { Calendar }
 import ./days { ByDay, LeadTime }
 import ./fraction { Fraction }
 import ./quantity { Quantity }
@@ -10,7 +11,7 @@ pub data Order<Part> {
   part: Part,
   // This is never zero.
   quantity: Quantity,
-  // The day that its own parts are needed, which is one lead time before it's due.
+  // The day that its own parts are needed. It's the last open day that leaves its whole lead time.
   start: Int,
   due: Int,
   // Whether it starts before day 0.
@@ -22,15 +23,16 @@ pub fn orders_of<Part: Key + Copy + Owned>(
   part: Part,
   rows: [Row<Part>],
   lead_time: LeadTime,
+  calendar: Calendar,
 ) -> List<Order<Part>> {
-  claim are_orders_of(result, part, rows, lead_time)
+  claim are_orders_of(result, part, rows, lead_time, calendar)
   claim if is_earliest_first(rows) { is_list_for(result, part) }
 
   var orders = List<Order<Part>>()
   for row in rows {
     if row.ordered.is_zero() { continue }
 
-    start = start_day(row.day, lead_time)
+    start = start_day(row.day, lead_time, calendar)
     orders.push(Order { part, quantity: row.ordered, start, due: row.day, is_late: start < 0 })
   }
 
@@ -38,21 +40,26 @@ pub fn orders_of<Part: Key + Copy + Owned>(
 }
 
 // Returns how much of a part is started on each day, by all of its orders together.
-pub fn started_by_day<Part: Key + Copy + Owned>(rows: [Row<Part>], lead_time: LeadTime) -> ByDay {
-  claim is_started_by(result, rows, lead_time)
+pub fn started_by_day<Part: Key + Copy + Owned>(
+  rows: [Row<Part>],
+  lead_time: LeadTime,
+  calendar: Calendar,
+) -> ByDay {
+  claim is_started_by(result, rows, lead_time, calendar)
 
   var started = ByDay()
   for row in rows {
     if row.ordered.is_zero() { continue }
-    tally.add(edit started, start_day(row.day, lead_time), row.ordered)
+    tally.add(edit started, start_day(row.day, lead_time, calendar), row.ordered)
   }
 
   started
 }
 
-fn start_day(due: Int, lead_time: LeadTime) -> Int {
-  // A bill has at most 2^30 levels, and each goes back by at most 10,000 days.
-  due.checked_sub(lead_time) else panic("a schedule's days fit in an Int")
+fn start_day(due: Int, lead_time: LeadTime, calendar: Calendar) -> Int {
+  // A bill has at most 2^30 levels, and each goes back by at most 10,000 days and the closed ones.
+  latest = due.checked_sub(lead_time) else panic("a schedule's days fit in an Int")
+  calendar.open_on_or_before(latest)
 }
 
 // Returns what each parent needs of a part on each day, given the part's `uses` and how much of
@@ -115,16 +122,17 @@ pub fn contributions_by_day<Part: Key + Copy + Owned>(
   by_day
 }
 
-// Whether the order is for what this row orders, which isn't zero, and starts a lead time before.
+// Whether the order is for what this row orders, which isn't zero, and starts on the right day.
 pub spec fn is_order_of<Part: Key + Copy + Owned>(
   order: Order<Part>,
   row: Row<Part>,
   lead_time: Int,
+  calendar: Calendar,
 ) -> Bool {
   order.quantity == row.ordered
     and row.ordered.value().top > 0
     and order.due == row.day
-    and order.start == row.day - lead_time
+    and order.start == calendar.last_open(row.day - lead_time)
     and order.is_late == (order.start < 0)
 }
 
@@ -133,19 +141,21 @@ pub spec fn are_orders_of<Part: Key + Copy + Owned>(
   part: Part,
   rows: [Row<Part>],
   lead_time: Int,
+  calendar: Calendar,
 ) -> Bool {
   (every order in orders {
-    order.part == part and any row in rows { is_order_of(order, row, lead_time) }
+    order.part == part and any row in rows { is_order_of(order, row, lead_time, calendar) }
   })
     and every row in rows {
-      row.ordered.value().top == 0 or any order in orders { is_order_of(order, row, lead_time) }
+      row.ordered.value().top == 0
+        or any order in orders { is_order_of(order, row, lead_time, calendar) }
     }
 }
 
-// Whether these are all orders for this part, and each starts later than the one before.
+// Whether these are all orders for this part, and each is due later than the one before.
 pub spec fn is_list_for<Part: Key>(orders: [Order<Part>], part: Part) -> Bool {
   every j, order in orders {
-    order.part == part and every i in 0..j { orders[i].start < order.start }
+    order.part == part and every i in 0..j { orders[i].due < order.due }
   }
 }
 
@@ -154,9 +164,10 @@ pub spec fn starting_on<Part: Key + Copy + Owned>(
   day: Int,
   rows: [Row<Part>],
   lead_time: Int,
+  calendar: Calendar,
 ) -> [Fraction] {
   rows
-    .filter(row => row.ordered.value().top > 0 and row.day - lead_time == day)
+    .filter(row => row.ordered.value().top > 0 and calendar.last_open(row.day - lead_time) == day)
     .map(row => row.ordered.value())
 }
 
@@ -165,13 +176,15 @@ pub spec fn is_started_by<Part: Key + Copy + Owned>(
   starts: ByDay,
   rows: [Row<Part>],
   lead_time: Int,
+  calendar: Calendar,
 ) -> Bool {
   (every day: Int {
-    is_total_of(starts.get(day), starting_on(day, rows, lead_time))
+    is_total_of(starts.get(day), starting_on(day, rows, lead_time, calendar))
   })
     and (every _, quantity in starts { quantity.value().top > 0 })
     and every row in rows {
-      row.ordered.value().top == 0 or any day, _ in starts { day == row.day - lead_time }
+      row.ordered.value().top == 0
+        or any day, _ in starts { day == calendar.last_open(row.day - lead_time) }
     }
 }
 

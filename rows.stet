@@ -18,7 +18,7 @@ pub data Row<Part: Key + Copy + Owned> {
   day: Int,
   // What the request asked for on this day.
   requested: Quantity,
-  // What each parent needs for an order that starts on this day. One that needs none is left out.
+  // What each parent needs for its orders that start on this day. One that needs none is left out.
   contributions: Map<Part, Quantity>,
   // `requested` plus all of the contributions.
   gross: Quantity,

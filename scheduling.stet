@@ -6,7 +6,7 @@ pub data Schedule<Part: Key + Copy + Owned> {
   // Every part in the bill, each after its parents, with a row for each day on which it has some
   // demand or a delivery. The earliest is first.
   rows: Map<Part, List<Row<Part>>>,
-  // Sorted by start day, and then by the bill's order.
+  // Sorted by start day, then by the bill's order, and then by due day.
   orders: List<Order<Part>>,
 }
 
@@ -28,6 +28,9 @@ pub fn Bill.schedule(self, request: Request<Part>) -> Schedule<Part> fails Unkno
 
   claim if succeeds { has_orders_of(result.orders, result.rows, request) }
   claim if succeeds { is_sorted_by_start(result.orders, @parents) }
+  claim if succeeds {
+    every order in result.orders { starts_on_last_open_day(order, request) }
+  }
 
   check_request(self, request)
 
@@ -47,7 +50,8 @@ pub fn Bill.schedule(self, request: Request<Part>) -> Schedule<Part> fails Unkno
     prove has_no_zeros(started)
     own_rows = settle_by_day(part, uses, started, request)
     proof passed_down_by_day(own_rows, uses, started, rows, request)
-    started[part] = started_by_day(own_rows, request.lead_times.get(part) else 0)
+    lead_time = request.lead_times.get(part) else 0
+    started[part] = started_by_day(own_rows, lead_time, request.calendar)
     rows[part] = own_rows
   }
 
@@ -114,7 +118,8 @@ fn settle_by_day<Part: Key + Copy + Owned>(
   rows
 }
 
-// Returns all of the orders, sorted by start day and then in the order of the Map.
+// Returns all of the orders, sorted by start day, then in the order of the Map, and then by due
+// day.
 fn by_start<Part: Key + Copy + Owned>(
   all_rows: Map<Part, List<Row<Part>>>,
   request: Request<Part>,
@@ -128,7 +133,7 @@ fn by_start<Part: Key + Copy + Owned>(
   for at in 0..all_rows.size {
     invariant every order in orders {
       all_rows.position(order.part) is some(i) and i < at and any row in all_rows.value_at(i) {
-        is_order_of(order, row, lead_time_of(request, order.part))
+        is_order_of(order, row, lead_time_of(request, order.part), request.calendar)
       }
     }
 
@@ -139,7 +144,8 @@ fn by_start<Part: Key + Copy + Owned>(
     }
 
     part = all_rows.key_at(at)
-    orders.append(orders_of(part, all_rows.value_at(at), request.lead_times.get(part) else 0))
+    lead_time = request.lead_times.get(part) else 0
+    orders.append(orders_of(part, all_rows.value_at(at), lead_time, request.calendar))
   }
 
   // The sort is stable, so orders that start together stay as they are.
@@ -182,7 +188,14 @@ pub spec fn is_passed_down_by_day<Part: Key + Copy + Owned>(
 ) -> Bool {
   has_only_parents(rows, uses) and every parent, per_unit in uses {
     all_rows.get(parent) is some(sources)
-      and is_fed_by(rows, parent, per_unit, sources, lead_time_of(request, parent))
+      and is_fed_by(
+        rows,
+        parent,
+        per_unit,
+        sources,
+        lead_time_of(request, parent),
+        request.calendar,
+      )
   }
 }
 
@@ -204,17 +217,18 @@ pub spec fn is_fed_by<Part: Key + Copy + Owned>(
   per_unit: Quantity,
   sources: [Row<Part>],
   lead_time: Int,
+  calendar: Calendar,
 ) -> Bool {
   opaque
 
   (every row in rows {
-    made = total(starting_on(row.day, sources, lead_time))
+    made = total(starting_on(row.day, sources, lead_time, calendar))
     value_or_zero(row.contributions.get(parent)).equals(made.times(per_unit.value()))
   })
     and every source in sources {
       if source.ordered.value().top > 0 and per_unit.value().top > 0 {
         any row in rows {
-          row.day == source.day - lead_time and row.contributions.has(parent)
+          row.day == calendar.last_open(source.day - lead_time) and row.contributions.has(parent)
         }
       }
     }
@@ -224,6 +238,18 @@ pub spec fn lead_time_of<Part: Key + Copy + Owned>(request: Request<Part>, part:
   request.lead_times.get(part) else 0
 }
 
+// Whether the order starts on an open day that leaves it its whole lead time, and no later day
+// would do.
+pub spec fn starts_on_last_open_day<Part: Key + Copy + Owned>(
+  order: Order<Part>,
+  request: Request<Part>,
+) -> Bool {
+  latest = order.due - lead_time_of(request, order.part)
+  not request.calendar.is_closed(order.start)
+    and order.start <= latest
+    and every day in order.start + 1..=latest { request.calendar.is_closed(day) }
+}
+
 // Whether the orders are just those that the rows show.
 pub spec fn has_orders_of<Part: Key + Copy + Owned>(
   orders: [Order<Part>],
@@ -231,20 +257,22 @@ pub spec fn has_orders_of<Part: Key + Copy + Owned>(
   request: Request<Part>,
 ) -> Bool {
   (every order in orders {
-    all_rows.get(order.part) is some(rows)
-      and any row in rows { is_order_of(order, row, lead_time_of(request, order.part)) }
+    all_rows.get(order.part) is some(rows) and any row in rows {
+      is_order_of(order, row, lead_time_of(request, order.part), request.calendar)
+    }
   })
     and every part, rows in all_rows {
       every row in rows {
         row.ordered.value().top == 0 or any order in orders {
-          order.part == part and is_order_of(order, row, lead_time_of(request, part))
+          order.part == part
+            and is_order_of(order, row, lead_time_of(request, part), request.calendar)
         }
       }
     }
 }
 
-// Whether the orders are sorted by start day, and then as their parts are in `parts`. There are no
-// ties, so no order is listed twice.
+// Whether the orders are sorted by start day, then as their parts are in `parts`, and then by due
+// day. There are no ties, so no order is listed twice.
 pub spec fn is_sorted_by_start<Part: Key, V>(orders: [Order<Part>], parts: Map<Part, V>) -> Bool {
   every j in 0..orders.size {
     every i in 0..j {
@@ -258,7 +286,9 @@ pub spec fn is_tie_broken<Part: Key, V>(
   second: Order<Part>,
   parts: Map<Part, V>,
 ) -> Bool {
-  first.start != second.start or comes_before(parts, first.part, second.part)
+  first.start != second.start
+    or comes_before(parts, first.part, second.part)
+    or (first.part == second.part and first.due < second.due)
 }
 
 pub spec fn total_ordered<Part: Key>(orders: [Order<Part>], part: Part) -> Fraction {

@@ -1,8 +1,10 @@
 import ./helpers { bill_of, edges_of, listing, request_of }
-import ./quantities { DayOutOfRange, LeadTimeOutOfRange }
+import ./quantities { ClosedDayOutOfRange, DayOutOfRange, LeadTimeOutOfRange }
 
 const bike = "bike 2 wheel, bike 5 bolt, wheel 2 bolt"
 const workshop = "have 3 wheel, have 20 bolt, batch 50 bolt, lead 2 bike, lead 3 wheel, lead 4 bolt"
+const loaf = "loaf 1/3 flour"
+const closed_bakery = "batch 25 flour, want 30 loaf on 6, close 5, close 6"
 
 fn schedule_of(edges: Str, request: Str) -> Schedule<Text> {
   bill_of(edges).schedule(request_of(request))
@@ -132,4 +134,59 @@ test "a day's contributions are listed as in a plan" {
   edges = "bike 2 wheel, wheel 2 bolt, bike 4 bolt, wheel 1 bolt"
   rows = schedule_of(edges, "want 1 bike on 3").rows["bolt"]
   expect rows.map(row => listing(row.contributions)) == ["wheel 6, bike 4"]
+}
+
+test "an order that would start on a closed day starts on the open day before" {
+  expect bikes("want 10 bike on 12, close 5, close 6, close 12, close 13").order_list()
+    == "bolt 50 3 7, bolt 50 4 10, wheel 17 7 10, bike 10 10 12"
+}
+
+test "an order's parts are needed on the day that it really starts, and the plan is the same" {
+  open = "{workshop}, want 10 bike on 12"
+  request = "{open}, close 10, close 9, close 10"
+  schedule = schedule_of(bike, request)
+  expect schedule.order_list() == "bolt 50 1 5, bolt 50 4 8, wheel 17 5 8, bike 10 8 12"
+  expect figures(schedule.rows["bike"]) == "12: 10 0 10 0"
+  expect figures(schedule.rows["bolt"]) == "5: 34 0 50 36, 8: 50 0 50 36"
+  expect totals(bike, request) == "bike 10, wheel 17, bolt 100"
+  expect bill_of(bike).plan(request_of(request)) == bill_of(bike).plan(request_of(open))
+}
+
+test "closed days can make an order late" {
+  expect bikes("want 10 bike on 9, close -1, close 0").order_list()
+    == "bolt 50 -2 4 late, bolt 50 3 7, wheel 17 4 7, bike 10 7 9"
+}
+
+test "an order with no lead time starts on an open day too" {
+  schedule = schedule_of(loaf, closed_bakery)
+  expect schedule.order_list() == "loaf 30 4 6, flour 25 4 4"
+  expect figures(schedule.rows["flour"]) == "4: 10 0 25 15"
+}
+
+test "a delivery may arrive on a closed day, which is too late for an order that moved" {
+  schedule = schedule_of(loaf, "{closed_bakery}, get 10 flour on 5")
+  expect schedule.order_list() == "loaf 30 4 6, flour 25 4 4"
+  expect figures(schedule.rows["flour"]) == "4: 10 0 25 15, 5: 0 10 0 25"
+  expect schedule_of(loaf, "{closed_bakery}, get 10 flour on 4").order_list() == "loaf 30 4 6"
+}
+
+test "after a refusal to close a day, the schedule is as it was" {
+  var request = request_of(closed_bakery)
+  expect request.close_day(10_001) fails ClosedDayOutOfRange { day: 10_001 }
+  expect request.close_day(-10_001) fails ClosedDayOutOfRange { day: -10_001 }
+  expect bill_of(loaf).schedule(request) == schedule_of(loaf, closed_bakery)
+}
+
+test "if every day that can be closed is, orders start before them all" {
+  var request = request_of("batch 25 flour, want 30 loaf on 10000")
+  for day in -10_000..=10_000 { request.close_day(day) }
+  expect bill_of(loaf).schedule(request).order_list()
+    == "loaf 30 -10001 10000 late, flour 25 -10001 -10001 late"
+}
+
+test "a part's orders that start together stay separate, and their needs add up" {
+  schedule = schedule_of(loaf, "{closed_bakery}, want 31 loaf on 5, want 32 loaf on 4")
+  expect schedule.order_list() == "loaf 32 4 4, loaf 31 4 5, loaf 30 4 6, flour 50 4 4"
+  expect figures(schedule.rows["flour"]) == "4: 31 0 50 19"
+  expect listing(schedule.rows["flour"][0].contributions) == "loaf 31"
 }

@@ -87,6 +87,7 @@ proof fn rows_meet_plan<Part: Key + Copy + Owned>(
         per_unit,
         sources,
         lead_time_of(request, parent),
+        request.calendar,
         plan.value_at(earlier).supply.planned,
       )
     }
@@ -190,10 +191,11 @@ proof fn share_total<Part: Key + Copy + Owned>(
   per_unit: Quantity,
   sources: [Row<Part>],
   lead_time: Int,
+  calendar: Calendar,
   planned: Quantity,
 ) {
   require is_earliest_first(rows), is_earliest_first(sources)
-  require is_fed_by(rows, parent, per_unit, sources, lead_time)
+  require is_fed_by(rows, parent, per_unit, sources, lead_time, calendar)
   require total(ordered_in(sources)).equals(planned.value())
   require is_product(contributions.get(parent), planned, per_unit)
 
@@ -202,7 +204,7 @@ proof fn share_total<Part: Key + Copy + Owned>(
   shares = shares_in(rows, parent)
   factor = per_unit.value()
   days = rows.map(row => row.day)
-  starts = sources.map(source => source.day - lead_time)
+  starts = sources.map(source => calendar.last_open(source.day - lead_time))
   needs = sources.map(source => source.ordered.value().times(factor))
   prove every i, row in rows {
     every j, source in sources {

@@ -9,7 +9,8 @@ spec fn are_started<Part: Key + Copy + Owned>(
   request: Request<Part>,
 ) -> Bool {
   (every part: Part { started.has(part) == all_rows.has(part) }) and every part, starts in started {
-    all_rows.get(part) is some(rows) and is_started_by(starts, rows, lead_time_of(request, part))
+    all_rows.get(part) is some(rows)
+      and is_started_by(starts, rows, lead_time_of(request, part), request.calendar)
   }
 }
 
@@ -54,8 +55,20 @@ proof fn passed_down_by_day<Part: Key + Copy + Owned>(
   }
 
   prove every parent, per_unit in uses {
-    is_fed_by(rows, parent, per_unit, all_rows[parent], lead_time_of(request, parent))
+    is_fed_by(
+      rows,
+      parent,
+      per_unit,
+      all_rows[parent],
+      lead_time_of(request, parent),
+      request.calendar,
+    )
   } by {
-    prove is_started_by(started[parent], all_rows[parent], lead_time_of(request, parent))
+    prove is_started_by(
+      started[parent],
+      all_rows[parent],
+      lead_time_of(request, parent),
+      request.calendar,
+    )
   }
 }
