@@ -116,7 +116,7 @@ fn random_day(edit rng: random.Rng) -> Int {
   if rng.below(8) == 0 { 10_000 * (2 * rng.below(2) - 1) } else { rng.below(9) - 4 }
 }
 
-fn random_request(edit rng: random.Rng, delivery_count: Int) -> Request<Int> {
+fn random_request(edit rng: random.Rng, delivery_count: Int, closed_count: Int) -> Request<Int> {
   var request = Request<Int>()
   for _ in 0..part_count / 2 {
     request.add_demand_on(rng.below(part_count), random_quantity(edit rng), random_day(edit rng))
@@ -129,6 +129,7 @@ fn random_request(edit rng: random.Rng, delivery_count: Int) -> Request<Int> {
     request.add_delivery(rng.below(part_count), random_quantity(edit rng), random_day(edit rng))
   }
 
+  for _ in 0..closed_count { request.close_day(random_day(edit rng)) }
   request
 }
 
@@ -141,7 +142,7 @@ fn total(terms: [Quantity]) -> Quantity {
 test "without deliveries, a part's orders add up to what the plan says to get" (seed: Int) {
   var rng = random.new(seed)
   bill = Bill.new(random_edges(edit rng), List.filled_by(part_count, part => part))
-  request = random_request(edit rng, 0)
+  request = random_request(edit rng, 0, closed_count: each(0, 7))
   orders = bill.schedule(request).orders
   for part, line in bill.plan(request) {
     own = orders.filter(order => order.part == part)
@@ -158,7 +159,7 @@ fn total_by(entries: [(Int, Quantity)], last: Int) -> Quantity {
 test "carrying out the orders never leaves me short, and no batch could wait" (seed: Int) {
   var rng = random.new(seed)
   edges = random_edges(edit rng)
-  request = random_request(edit rng, part_count)
+  request = random_request(edit rng, part_count, closed_count: each(0, 7))
   orders = Bill.new(edges, List.filled_by(part_count, part => part)).schedule(request).orders
   for part in 0..part_count {
     own = orders.filter(order => order.part == part)
@@ -185,5 +186,17 @@ test "carrying out the orders never leaves me short, and no batch could wait" (s
         spare.is_zero()
       }
     }
+  }
+}
+
+test "every order starts on the last open day that leaves it its lead time" (seed: Int) {
+  var rng = random.new(seed)
+  bill = Bill.new(random_edges(edit rng), List.filled_by(part_count, part => part))
+  request = random_request(edit rng, part_count, closed_count: 7)
+  closed = request.calendar.closed.map(day => Int(day))
+  for order in bill.schedule(request).orders {
+    latest = order.due - (request.lead_times.get(order.part) else 0)
+    expect order.start <= latest and not closed.has(order.start)
+    for day in order.start + 1..=latest { expect closed.has(day) }
   }
 }

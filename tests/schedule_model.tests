@@ -8,14 +8,16 @@ import random
 const part_count = 5
 const last_day = 3
 const longest_lead = 2
-const first_day = -last_day - part_count * longest_lead
+
+// Closed days can move an order back as far as the day before the first that an entry names.
+const first_day = -last_day - 1 - part_count * longest_lead
 
 // The model's number for 1. An entry and each of up to four links divide by 6, and that stays
 // exact.
 const one = 6 * 6 * 6 * 6 * 6
 
 data Link { parent: Int, child: Int, sixths: Int }
-type Kind = want | want_today | have | deliver | batch | lead
+type Kind = want | want_today | have | deliver | batch | lead | close
 
 // The number is of sixths, or for a lead time, of days.
 data Entry { kind: Kind, part: Int, number: Int, day: Int }
@@ -34,6 +36,7 @@ fn random_entry(edit rng: random.Rng) -> Entry {
   number = match kind {
     :batch => 1 + rng.below(18)
     :lead => rng.below(longest_lead + 1)
+    :close => 0
     :want | :want_today | :have | :deliver => rng.below(13)
   }
 
@@ -52,6 +55,7 @@ fn request_of(entries: [Entry]) -> Request<Int> {
       :deliver => request.add_delivery(entry.part, quantity, entry.day)
       :batch => request.set_batch_size(entry.part, quantity)
       :lead => request.set_lead_time(entry.part, entry.number)
+      :close => request.close_day(entry.day)
     }
   }
 
@@ -88,7 +92,7 @@ fn expected_rows(
     }
 
     held += delivered + ordered - gross
-    if ordered > 0 { started[(part, day - lead_of(part, entries))] = ordered }
+    started.get_or_insert((part, start_of(part, day, entries)), 0) += ordered
     if gross > 0 or delivered > 0 {
       rows.push(Row {
         day,
@@ -109,6 +113,12 @@ fn lead_of(part: Int, entries: [Entry]) -> Int {
   entries.last_where(entry => entry.kind is :lead and entry.part == part)?.number else 0
 }
 
+fn start_of(part: Int, due: Int, entries: [Entry]) -> Int {
+  var start = due - lead_of(part, entries)
+  while entries.any(entry => entry.kind is :close and entry.day == start) { start -= 1 }
+  start
+}
+
 fn expected(parts: [Int], links: [Link], entries: [Entry]) -> Schedule<Int> {
   var rows = Map<Int, List<Row<Int>>>(), started = Map<(Int, Int), Int>()
   for part in parts {
@@ -118,9 +128,10 @@ fn expected(parts: [Int], links: [Link], entries: [Entry]) -> Schedule<Int> {
   var orders = List<Order<Int>>()
   for start in first_day..=last_day {
     for part in parts {
-      made = started.get((part, start)) else continue
-      due = start + lead_of(part, entries)
-      orders.push(Order { part, quantity: Quantity(made, one), start, due, is_late: start < 0 })
+      for row in rows[part] {
+        if row.ordered.is_zero() or start_of(part, row.day, entries) != start { continue }
+        orders.push(Order { part, quantity: row.ordered, start, due: row.day, is_late: start < 0 })
+      }
     }
   }
 
@@ -130,7 +141,10 @@ fn expected(parts: [Int], links: [Link], entries: [Entry]) -> Schedule<Int> {
 test "a schedule agrees with the model" (seed: Int) {
   var rng = random.new(seed)
   links = random_links(edit rng)
-  entries = List.filled_by(rng.below(40), _ => random_entry(edit rng))
+  has_closed_days = each(false, true)
+  entries = List
+    .filled_by(rng.below(48), _ => random_entry(edit rng))
+    .filter(entry => has_closed_days or entry.kind is not :close)
   edges = links.map(link => Edge<Int> {
     parent: link.parent,
     child: link.child,
