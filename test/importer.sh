@@ -27,6 +27,7 @@ fn report<Part: Key + Copy + Owned>(bike: Part, oil: Part) -> Text {
     request.add_demand_on(oil, Quantity(1), 5)
     request.add_delivery(oil, Quantity(1), 5)
     request.set_lead_time(oil, 4)
+    request.close_day(-4)
     start = bill.schedule(request).orders.first()?.start else panic("oil is ordered")
     "{bill.has(oil)} {bill.plan(request)[oil].supply.planned} {bill.where_used(oil)[bike]} {start}"
   } catch _ { "refused" }
@@ -42,7 +43,7 @@ fn main() {
 STET
 
 stet release -v > release.log 2>&1 || { cat release.log; exit 1; }
-test "$(out/main | uniq)" = "true 2 1/3 -4"
+test "$(out/main | uniq)" = "true 2 1/3 -5"
 
 # A guard that needs a claim has the importer prove that claim for its own kind of part, which is
 # slow and may fail for a kind that isn't tried here. So no guard in generic code may need one.

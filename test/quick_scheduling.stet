@@ -10,8 +10,8 @@ const width = 20_000
 const most_times_slower = 20
 
 // Part 0 has `width` children, and is asked for on as many days.
-fn time_wide_parent(per_unit: Quantity, stock: Quantity) -> Duration {
-  var request = Request<Int>()
+fn time_wide_parent(per_unit: Quantity, stock: Quantity, is_closed: Bool = false) -> Duration {
+  var request = new_request(is_closed)
   request.add_stock(0, stock)
   for i in 0..width { request.add_demand_on(0, Quantity(1), i - width / 2) }
   time_of(
@@ -21,8 +21,8 @@ fn time_wide_parent(per_unit: Quantity, stock: Quantity) -> Duration {
 }
 
 // Part 0 has `width` parents, which are asked for on this many different days.
-fn time_shared_child(day_count: Int) -> Duration {
-  var request = Request<Int>()
+fn time_shared_child(day_count: Int, is_closed: Bool = false) -> Duration {
+  var request = new_request(is_closed)
   for i in 0..width {
     request.add_demand_on(i + 1, Quantity(1), i % day_count - width / 2)
   }
@@ -31,6 +31,16 @@ fn time_shared_child(day_count: Int) -> Duration {
     List.filled_by(width, i => Edge<Int> { parent: i + 1, child: 0, quantity: Quantity(1) }),
     request,
   )
+}
+
+// If `is_closed`, every day that can be closed is, so all of the orders start together.
+fn new_request(is_closed: Bool) -> Request<Int> {
+  var request = Request<Int>()
+  if is_closed {
+    for day in -10_000..=10_000 { request.close_day(day) }
+  }
+
+  request
 }
 
 // Returns the best of three, since other scripts run at the same time.
@@ -55,6 +65,11 @@ fn main() -> u8 {
     ("many parents on different days", time_shared_child(width)),
     ("many orders over edges of zero", time_wide_parent(Quantity(0), Quantity(0))),
     ("many rows that stock covers", time_wide_parent(Quantity(1), Quantity(width))),
+    ("many parents in a long closure", time_shared_child(width, is_closed: true)),
+    (
+      "many orders that start together",
+      time_wide_parent(Quantity(1), Quantity(0), is_closed: true),
+    ),
   ] {
     Console.print("{name}: {took}")
     if took > plain * most_times_slower {
