@@ -9,8 +9,8 @@ import ./fraction { Fraction, same_product, same_sign, same_sum, total, whole }
 import ./loops { is_loop, leads_on }
 import ./netting { Supply, does_no_harm, follows_rules, supply_for }
 import ./orders {
-  Order, contributions_by_day, has_no_zeros, is_called_for, is_order_of, is_started_by, orders_of,
-  started_by_day, starting_on,
+  Order, contributions_by_day, has_no_zeros, is_called_for, is_order_of, is_started_by, last_start,
+  orders_of, started_by_day, starting_on,
 }
 import ./quantities { Loop, UnknownPart }
 import ./quantity { Quantity }
@@ -23,7 +23,7 @@ import ./tally {
   has_grown, is_product, is_total_of, stays_total, terms_of, total_of, value_or_zero,
 }
 import ./totals {
-  are_valid, same_totals, same_value, total_of_equals, total_of_products, total_of_sums,
+  are_valid, same_totals, same_value, term_grows, total_of_equals, total_of_products, total_of_sums,
   total_of_zeros,
 }
 

@@ -5,7 +5,7 @@ import ./days { ByDay, LeadTime }
 import ./fraction { Fraction }
 import ./quantity { Quantity }
 import ./rows { Row, is_earliest_first }
-import ./tally { is_product, is_total_of }
+import ./tally { has_grown, is_product, is_total_of, stays_total }
 
 pub data Order<Part> {
   part: Part,
@@ -48,15 +48,23 @@ pub fn started_by_day<Part: Key + Copy + Owned>(
   claim is_started_by(result, rows, lead_time, calendar)
 
   var started = ByDay()
-  for row in rows {
-    if row.ordered.is_zero() { continue }
-    tally.add(edit started, start_day(row.day, lead_time, calendar), row.ordered)
+  for at, row in rows {
+    invariant is_started_by(started, rows[..at], lead_time, calendar)
+
+    spec before = started
+    if not row.ordered.is_zero() {
+      tally.add(edit started, start_day(row.day, lead_time, calendar), row.ordered)
+    }
+
+    proof still_started_by(before, started, rows[..at + 1], lead_time, calendar)
   }
 
   started
 }
 
 fn start_day(due: Int, lead_time: LeadTime, calendar: Calendar) -> Int {
+  claim result == calendar.last_open(due - lead_time)
+
   // A bill has at most 2^30 levels, and each goes back by at most 10,000 days and the closed ones.
   latest = due.checked_sub(lead_time) else panic("a schedule's days fit in an Int")
   calendar.open_on_or_before(latest)
@@ -178,6 +186,8 @@ pub spec fn is_started_by<Part: Key + Copy + Owned>(
   lead_time: Int,
   calendar: Calendar,
 ) -> Bool {
+  opaque
+
   (every day: Int {
     is_total_of(starts.get(day), starting_on(day, rows, lead_time, calendar))
   })
@@ -218,4 +228,60 @@ pub spec fn are_listed<Part: Key + Copy + Owned>(
   by_day: Map<Int, Map<Part, Quantity>>,
 ) -> Bool {
   every day, _ in starts { by_day.get(day) is some(needs) and needs.has(parent) }
+}
+
+// The last row adds its order to the day that it starts, and to no other.
+pub proof fn last_start<Part: Key + Copy + Owned>(
+  day: Int,
+  rows: [Row<Part>],
+  lead_time: Int,
+  calendar: Calendar,
+) {
+  spec end = rows.size - 1
+
+  require end >= 0
+
+  claim starting_on(day, rows, lead_time, calendar)
+    == if rows[end].ordered.value().top > 0
+        and calendar.last_open(rows[end].day - lead_time) == day {
+          starting_on(day, rows[..end], lead_time, calendar) + [rows[end].ordered.value()]
+        } else {
+          starting_on(day, rows[..end], lead_time, calendar)
+        }
+
+  prove identical(rows, rows[..end] + [rows[end]])
+}
+
+// Adding the last row's order to its start day keeps every day's total in step with the rows.
+proof fn still_started_by<Part: Key + Copy + Owned>(
+  before: ByDay,
+  after: ByDay,
+  rows: [Row<Part>],
+  lead_time: Int,
+  calendar: Calendar,
+) {
+  spec end = rows.size - 1
+
+  require end >= 0, is_started_by(before, rows[..end], lead_time, calendar)
+  require if rows[end].ordered.value().top > 0 {
+    any start, _ in after {
+      start == calendar.last_open(rows[end].day - lead_time)
+        and has_grown(before, after, start, rows[end].ordered)
+    }
+  } else {
+    identical(before, after)
+  }
+
+  claim is_started_by(after, rows, lead_time, calendar)
+
+  last = rows[end]
+  prove every day: Int {
+    is_total_of(after.get(day), starting_on(day, rows, lead_time, calendar))
+  } by {
+    last_start(day, rows, lead_time, calendar)
+    if last.ordered.value().top > 0 and calendar.last_open(last.day - lead_time) == day {
+      earlier = starting_on(day, rows[..end], lead_time, calendar)
+      stays_total(before.get(day), earlier, last.ordered, after[day])
+    }
+  }
 }

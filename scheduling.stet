@@ -137,6 +137,15 @@ fn by_start<Part: Key + Copy + Owned>(
       }
     }
 
+    invariant every i in 0..at {
+      every row in all_rows.value_at(i) {
+        row.ordered.value().top == 0 or any order in orders {
+          order.part == all_rows.key_at(i)
+            and is_order_of(order, row, lead_time_of(request, order.part), request.calendar)
+        }
+      }
+    }
+
     invariant every j in 0..orders.size {
       every i in 0..j {
         if are_in_order { is_tie_broken(orders[i], orders[j], all_rows) }

@@ -203,27 +203,72 @@ proof fn share_total<Part: Key + Copy + Owned>(
 
   shares = shares_in(rows, parent)
   factor = per_unit.value()
-  days = rows.map(row => row.day)
-  starts = sources.map(source => calendar.last_open(source.day - lead_time))
-  needs = sources.map(source => source.ordered.value().times(factor))
-  prove every i, row in rows {
-    every j, source in sources {
-      if days[i] == starts[j] and row.contributions.has(parent) {
-        shares[i].equals(needs[j]) and (shares[i].top == 0) == (needs[j].top == 0)
-      }
+  made = started_in(rows, sources, lead_time, calendar)
+  total_of_products(shares, made, factor)
+  if factor.top > 0 {
+    started_total(rows, sources, lead_time, calendar)
+    same_value(total(made), total(ordered_in(sources)), planned.value())
+    same_product(total(shares), total(made), planned.value(), factor, factor)
+  } else {
+    prove total(shares).top == 0
+  }
+
+  same_value(total(shares), planned.value().times(factor), value_or_zero(contributions.get(parent)))
+}
+
+// How much the `sources` start on each row's day.
+spec fn started_in<Part: Key + Copy + Owned>(
+  rows: [Row<Part>],
+  sources: [Row<Part>],
+  lead_time: Int,
+  calendar: Calendar,
+) -> [Fraction] {
+  claim are_valid(result)
+
+  rows.map(row => total(starting_on(row.day, sources, lead_time, calendar)))
+}
+
+// If each order starts on some row's day, then adding them up by start day counts each one once.
+proof fn started_total<Part: Key + Copy + Owned>(
+  rows: [Row<Part>],
+  sources: [Row<Part>],
+  lead_time: Int,
+  calendar: Calendar,
+) {
+  require is_earliest_first(rows)
+  require every source in sources {
+    source.ordered.value().top == 0 or has_day(rows, calendar.last_open(source.day - lead_time))
+  }
+
+  decreases sources.size
+
+  claim total(started_in(rows, sources, lead_time, calendar)).equals(total(ordered_in(sources)))
+
+  after = started_in(rows, sources, lead_time, calendar)
+  if sources.last() is some(last) {
+    others = sources[..sources.size - 1]
+    before = started_in(rows, others, lead_time, calendar)
+    more = last.ordered.value()
+    start = calendar.last_open(last.day - lead_time)
+    started_total(rows, others, lead_time, calendar)
+    prove every i, row in rows {
+      after[i] == if more.top > 0 and row.day == start { before[i].plus(more) } else { before[i] }
+    } by {
+      last_start(row.day, sources, lead_time, calendar)
     }
-  } by {
-    prove is_product(row.contributions[parent], source.ordered, per_unit)
-    same_sign(shares[i], needs[j])
-  }
 
-  prove every j, source in sources {
-    needs[j].top == 0 or (source.ordered.value().top > 0 and factor.top > 0)
-  }
+    if more.top > 0 and rows.find_where(row => row.day == start) is some(at) {
+      prove after == before.with_item_at(at, after[at])
+      term_grows(before, at, more, after[at])
+    } else {
+      prove more.top == 0 and after == before
+    }
 
-  same_totals(days, shares, starts, needs)
-  total_of_products(needs, ordered_in(sources), factor)
-  same_product(total(needs), total(ordered_in(sources)), planned.value(), factor, factor)
+    prove total(ordered_in(sources)) == total(ordered_in(others)).plus(more)
+    same_sum(total(after), total(before), total(ordered_in(others)), more, more)
+  } else {
+    total_of_zeros(after)
+  }
 }
 
 spec fn from_parents<Part: Key>(contributions: Map<Part, Quantity>, parents: [Part]) -> Fraction {

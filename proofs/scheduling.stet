@@ -45,6 +45,7 @@ proof fn passed_down_by_day<Part: Key + Copy + Owned>(
 ) {
   require has_contributions(rows, uses, started), are_started(started, all_rows, request)
   require every parent, _ in uses { all_rows.has(parent) }
+  require is_earliest_first(rows)
 
   claim is_passed_down_by_day(rows, uses, all_rows, request)
 
@@ -64,11 +65,40 @@ proof fn passed_down_by_day<Part: Key + Copy + Owned>(
       request.calendar,
     )
   } by {
-    prove is_started_by(
-      started[parent],
-      all_rows[parent],
-      lead_time_of(request, parent),
-      request.calendar,
-    )
+    lead_time = lead_time_of(request, parent)
+    fed_by(rows, uses, started, parent, all_rows[parent], lead_time, request.calendar)
+  }
+}
+
+proof fn fed_by<Part: Key + Copy + Owned>(
+  rows: [Row<Part>],
+  uses: Map<Part, Quantity>,
+  started: Map<Part, ByDay>,
+  parent: Part,
+  sources: [Row<Part>],
+  lead_time: Int,
+  calendar: Calendar,
+) {
+  require has_contributions(rows, uses, started), uses.has(parent), started.has(parent)
+  require is_started_by(started[parent], sources, lead_time, calendar), is_earliest_first(rows)
+
+  claim is_fed_by(rows, parent, uses[parent], sources, lead_time, calendar)
+
+  factor = uses[parent].value()
+  prove every row in rows {
+    made = total(starting_on(row.day, sources, lead_time, calendar))
+    value_or_zero(row.contributions.get(parent)).equals(made.times(factor))
+  } by {
+    terms = starting_on(row.day, sources, lead_time, calendar)
+    prove is_total_of(started[parent].get(row.day), terms)
+    if row.contributions.get(parent) is some(needed) {
+      prove is_called_for(needed, parent, row.day, uses, started)
+      quantity = started[parent][row.day]
+      prove is_product(needed, quantity, uses[parent])
+      same_product(needed.value(), quantity.value(), total(terms), factor, factor)
+    } else {
+      prove factor.top == 0 or not started[parent].has(row.day)
+      prove factor.top == 0 or total(terms).top == 0
+    }
   }
 }
