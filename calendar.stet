@@ -65,10 +65,10 @@ proof fn run_follows_open_day(calendar: Calendar, first: Int, last: Int) {
     at = first + day - closed[first]
     days_are_apart(calendar, first, at)
     days_are_apart(calendar, at, last)
+
+    // With no room for a gap on either side, this place can only hold this day.
     prove closed[at] == day
   }
-
-  prove not calendar.is_closed(closed[first] - 1)
 }
 
 proof fn days_are_apart(calendar: Calendar, i: Int, j: Int) {

@@ -49,6 +49,7 @@ pub fn started_by_day<Part: Key + Copy + Owned>(
 
   var started = ByDay()
   for at, row in rows {
+    // `started` has each day's total for the rows so far.
     invariant is_started_by(started, rows[..at], lead_time, calendar)
 
     spec before = started
@@ -248,8 +249,6 @@ pub proof fn last_start<Part: Key + Copy + Owned>(
         } else {
           starting_on(day, rows[..end], lead_time, calendar)
         }
-
-  prove identical(rows, rows[..end] + [rows[end]])
 }
 
 // Adding the last row's order to its start day keeps every day's total in step with the rows.
@@ -278,7 +277,6 @@ proof fn still_started_by<Part: Key + Copy + Owned>(
   prove every day: Int {
     is_total_of(after.get(day), starting_on(day, rows, lead_time, calendar))
   } by {
-    last_start(day, rows, lead_time, calendar)
     if last.ordered.value().top > 0 and calendar.last_open(last.day - lead_time) == day {
       earlier = starting_on(day, rows[..end], lead_time, calendar)
       stays_total(before.get(day), earlier, last.ordered, after[day])

@@ -207,10 +207,7 @@ proof fn share_total<Part: Key + Copy + Owned>(
   total_of_products(shares, made, factor)
   if factor.top > 0 {
     started_total(rows, sources, lead_time, calendar)
-    same_value(total(made), total(ordered_in(sources)), planned.value())
     same_product(total(shares), total(made), planned.value(), factor, factor)
-  } else {
-    prove total(shares).top == 0
   }
 
   same_value(total(shares), planned.value().times(factor), value_or_zero(contributions.get(parent)))
@@ -260,8 +257,6 @@ proof fn started_total<Part: Key + Copy + Owned>(
     if more.top > 0 and rows.find_where(row => row.day == start) is some(at) {
       prove after == before.with_item_at(at, after[at])
       term_grows(before, at, more, after[at])
-    } else {
-      prove more.top == 0 and after == before
     }
 
     prove total(ordered_in(sources)) == total(ordered_in(others)).plus(more)

@@ -49,12 +49,6 @@ proof fn passed_down_by_day<Part: Key + Copy + Owned>(
 
   claim is_passed_down_by_day(rows, uses, all_rows, request)
 
-  prove every row in rows {
-    every parent, needed in row.contributions { uses.has(parent) and needed.value().top > 0 }
-  } by {
-    prove is_called_for(needed, parent, row.day, uses, started)
-  }
-
   prove every parent, per_unit in uses {
     is_fed_by(
       rows,
@@ -94,11 +88,9 @@ proof fn fed_by<Part: Key + Copy + Owned>(
     if row.contributions.get(parent) is some(needed) {
       prove is_called_for(needed, parent, row.day, uses, started)
       quantity = started[parent][row.day]
-      prove is_product(needed, quantity, uses[parent])
       same_product(needed.value(), quantity.value(), total(terms), factor, factor)
     } else {
       prove factor.top == 0 or not started[parent].has(row.day)
-      prove factor.top == 0 or total(terms).top == 0
     }
   }
 }
