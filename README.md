@@ -46,7 +46,7 @@ demo/main.stet plans a bakery's morning, with fractions and a refused loop.
 | `bill.where_used(part)` | The same at any depth, totaled over all routes, before stock or rounding. It fails with `UnknownPart`. |
 | `request.add_demand(part, quantity)`, `add_stock` | Adds to the demand for any part, or to its stock. |
 | `request.set_batch_size(part, size)` | Has a part planned in multiples of this size. Without one it isn't rounded, so give 1 for what can't be divided. A size of zero fails with `EmptyBatch`. |
-| `bill.plan(request)` | Returns a Map with a line for every part, parents first. It counts all demand whatever its day, and leaves out lead times and deliveries. It fails with `UnknownPart` if the request names a part that isn't in the bill, anywhere. |
+| `bill.plan(request)` | Returns a Map with a line for every part, parents first. It counts all demand whatever its day, and leaves out lead times, deliveries and closed days. It fails with `UnknownPart` if the request names a part that isn't in the bill, anywhere. |
 
 Indexing a plan or `parents` by an unknown part panics, as with any Map, so use `get` for a name from outside.
 
@@ -65,7 +65,7 @@ A `Quantity` is a fraction of any size that's zero or more, such as `Quantity(3)
 A whole number or a decimal may have an exponent from -400 to 400, as in `5e-05`, `5.00E-05` or `2.5e+3`, and is then exactly that number times that power of ten. Any other exponent is refused, and so is one in a fraction. JSON may give a quantity as a string or as a number, with the same rules. What's printed or written to JSON never has an exponent.
 
 ## Scheduling
-The same bill and request can say what to order, and when. Days are whole numbers, and day 0 is today. There's no calendar, so every day counts.
+The same bill and request can say what to order, and when. Days are whole numbers, and day 0 is today. Every day is open unless you [close it](#closed-days).
 
 ```stet
 import shop/quantities { Bill, Edge, Quantity, Request }
@@ -108,33 +108,63 @@ bolts on day 6: need 50, 0 left
 ```
 Stock can be used on any day, even before day 0. **A delivery can be used from the day that it arrives, and never earlier, even if that means another order.** Here the 14 bolts come one day too late for the wheels. A delivery isn't rounded, and passes no demand down, since its parts have been used already.
 
-A part's days are taken from the earliest. If what's there doesn't cover a day's gross demand, one order for the rest is due on that day, rounded up to whole batches, and what's left is carried forward. The order starts one lead time earlier, and that's when its parts are needed. One that starts before day 0 is marked late, and is neither moved nor dropped.
+A part's days are taken from the earliest. If what's there doesn't cover a day's gross demand, one order for the rest is due on that day, rounded up to whole batches, and what's left is carried forward. The order starts one lead time earlier, or earlier still if that day is closed, and that's when its parts are needed. One that starts before day 0 is marked late, and is neither put off nor dropped.
 
 | Call | What it does |
 |-|-|
 | `request.add_demand_on(part, quantity, day)` | Adds to the demand that's due on a day. What `add_demand` adds is due on day 0. |
 | `request.add_delivery(part, quantity, day)` | Adds to what's already on its way, and arrives on that day. |
 | `request.set_lead_time(part, days)` | Sets the days from starting an order to having it, which is 0 unless given. |
+| `request.close_day(day)` | Has no order start on that day, for any part. |
 | `bill.schedule(request)` | Returns the `rows` and the `orders`. It fails with `UnknownPart` just when `plan` does. |
 
-A day that isn't from -10,000 to 10,000 fails with `DayOutOfRange`, and a lead time that isn't from 0 to 10,000 with `LeadTimeOutOfRange`. Both leave the request as it was. The days that a schedule works out may go beyond those limits.
+A day that isn't from -10,000 to 10,000 fails with `DayOutOfRange`, or in `close_day` with `ClosedDayOutOfRange { day }`. A lead time that isn't from 0 to 10,000 fails with `LeadTimeOutOfRange`. All of those leave the request as it was. The days that a schedule works out may go beyond those limits.
 
-`schedule.orders` is sorted by start day, and then by the bill's order. An order has its `part`, `quantity`, `start`, `due` and `is_late`, and is never for zero. `schedule.rows` is a Map with a list for every part, in the bill's order. The list has a row for each day on which the gross demand or the deliveries are above zero, earliest first, so it may be empty.
+`schedule.orders` is sorted by start day, then by the bill's order, and then by due day. An order has its `part`, `quantity`, `start`, `due` and `is_late`, and is never for zero. `schedule.rows` is a Map with a list for every part, in the bill's order. The list has a row for each day on which the gross demand or the deliveries are above zero, earliest first, so it may be empty.
 
 | In a row | What it is |
 |-|-|
 | `day` | The day that it's for |
 | `requested` | What the request asked for on that day |
-| `contributions` | A Map of what each parent needs for an order that starts on that day, listed as in a plan |
+| `contributions` | A Map of what each parent needs for all of its orders that start on that day, listed as in a plan |
 | `gross` | `requested` plus the contributions |
 | `delivered` | The deliveries that arrive on that day |
 | `ordered` | What's ordered to be due on that day |
 | `left_over` | What's left at the end of the day |
 
+### Closed days
+`request.close_day(day)` closes a day for all parts. Close days in any order, and closing one twice is the same as closing it once. Every other day is open, including those beyond -10,000 and 10,000. `request.calendar.closed` lists the closed days, earliest first.
+
+```stet
+import shop/quantities { Bill, Edge, Quantity, Request }
+
+fn main() {
+  bill = Bill<Text>.new([Edge { parent: "loaf", child: "flour", quantity: Quantity(1, 3) }])
+
+  var request = Request<Text>()
+  request.add_demand_on("loaf", Quantity(60), day: 5)
+  request.add_demand_on("loaf", Quantity(30), day: 6)
+  request.close_day(5)
+  request.close_day(6)
+
+  for order in bill.schedule(request).orders {
+    Console.print("{order.part}: start {order.quantity} on day {order.start} for day {order.due}")
+  }
+}
+```
+```
+loaf: start 60 on day 4 for day 5
+loaf: start 30 on day 4 for day 6
+flour: start 30 on day 4 for day 4
+```
+An order that would start on a closed day starts on the nearest open day before it, even if its lead time is 0. Its due day doesn't move. Its parts are needed on the day that it really starts, and it's late if that's before day 0. Several of a part's orders may then start together, as the loaves do here. They stay separate, and what they need of a child adds up.
+
+A lead time still counts every day, open or closed. Demand and orders may be due on a closed day, and a delivery may arrive on one. A plan takes no notice of closed days.
+
 ## Size and speed
 A plan does one multiplication and one addition for each edge. With 100,000 parts, 950,000 edges and fractional quantities (test/large.stet), making the bill took 0.25 s and planning it 1 s, in 530 MB. Exact numbers can get long, and then each edge takes time and memory in proportion to their length. A part whose 50,000 parents all have different denominators takes 0.6 s. A chain of 3,000 levels of 1.03 reaches 6,000 digits and takes 0.06 s, and one of 20,000 levels takes 2 s and over 1 GB. Where two long fractions meet, the time can grow with the square of their length. An exponent adds at most 400 digits, but `Quantity.read` sets no limit on the digits that are written, and nor does reading JSON, so limit the length of any text from strangers: a decimal of a million digits takes about 8 s. A bill holds up to 2^30 parts and 2^30 edges, and panics beyond that.
 
-A schedule does one multiplication for each contribution that it lists, and sorts each part's days and then the orders. Empty days cost nothing. Scheduling that large bill, with one row for each part, took 1.4 s. A chain of 100 parts with demand on all 20,001 days has two million rows and as many orders, and took 3 s and 2.5 GB.
+A schedule does one multiplication for each contribution that it lists, and sorts each part's days and then the orders. Empty days cost nothing. Scheduling that large bill, with one row for each part, took 1.4 s. A chain of 100 parts with demand on all 20,001 days has two million rows and as many orders, and took 3 s and 1.5 GB. An order's open day is found by binary search, however long the closure. Closing all 20,001 days, latest first, took 0.04 s.
 
 ## What's proved
 The proofs are checked for parts that are Ints, and cover the calls that return or fail. They don't rule out a panic.
@@ -153,14 +183,16 @@ The proofs are checked for parts that are Ints, and cover the calls that return 
 **Requests**
 - Adding demand, stock or a delivery adds exactly that much to that part, and to that day if it has one, and changes nothing else. A part's demand on all days adds up to the demand that a plan uses.
 - A day or a lead time is refused just when it's beyond the limits, and then the request is as it was. A new lead time replaces the earlier one.
+- A new request has no closed days. Closing a day closes just that day, and changes nothing else. A refusal to close one gives that day.
 
 **Schedules**
 - A schedule lists every part, in the bill's order. It's refused just when the request names an unknown part, and the refusal names such a part.
 - A part has one row for each day on which its gross demand or its deliveries are above zero, earliest first, and no others. The row has just that day's request and deliveries.
-- Each day's gross demand is exactly that day's request plus its contributions. Each contribution is a parent's order that starts on that day times the quantity for one unit, and none is missing.
+- Each day's gross demand is exactly that day's request plus its contributions. Each contribution is the total of a parent's orders that start on that day times the quantity for one unit, and none is missing.
 - What's left at the end of a day is the stock, plus all that's been delivered and ordered to be due by then, less the gross demand so far. That's never short.
 - An order is whole batches, and leaves less than a batch at the end of the day that it's due, or nothing if the part has no batch size. So no batch could have waited a day or been done without.
-- The list of orders has just those that the rows show, once each, and none for zero. Each starts one lead time before it's due, and is late just when that's before day 0. They're sorted by start day, and then by the bill's order.
+- The list of orders has just those that the rows show, once each, and none for zero. They're sorted by start day, then by the bill's order, and then by due day.
+- No order starts on a closed day. Each starts on the last open day that leaves it its whole lead time, which with no closed days is one lead time before it's due. It's late just when it starts before day 0.
 - If the request has no deliveries, a part's orders add up to exactly what the plan says to get.
 
 **Where a part is used**
@@ -181,7 +213,7 @@ The proofs are checked for parts that are Ints, and cover the calls that return 
 - The order of a part's direct parents, and of their contributions in a plan or a row.
 - The part and the number that `DayOutOfRange` and `LeadTimeOutOfRange` name.
 - That the work follows the edges: a bill may be 100,000 levels deep, have a part with 50,000 parents in as many different fractions, or have 2^200 paths.
-- That a schedule's work follows the edges and the rows, and not the paths or the empty days (tests/shapes.tests and test/quick_scheduling.stet).
+- That a schedule's work follows the edges and the rows, and not the paths, the empty days or the length of a closure (tests/shapes.tests and test/quick_scheduling.stet).
 - That combining a long quantity with a short one takes time in proportion to its length (test/long_fractions.stet).
 
-tests/model.tests compares plans, loops and `where_used` on five parts with a slow model that follows every path. tests/schedule_model.tests compares schedules with one that visits every day. tests/random_bills.tests checks the order, loops and `where_used` on up to 40 parts, and carries out their schedules' orders. tests/long_numbers.tests builds long fractions whose lowest terms are known without a gcd. tests/exponents.tests compares each exponent with the same number written out in full. test/importer.sh releases a program that imports the package with five kinds of part, and checks that it needn't prove any of the package's claims. test/readme.sh runs the two programs above.
+tests/model.tests compares plans, loops and `where_used` on five parts with a slow model that follows every path. tests/schedule_model.tests compares schedules with one that visits every day, with and without closed days. tests/random_bills.tests checks the order, loops and `where_used` on up to 40 parts, and carries out their schedules' orders. tests/long_numbers.tests builds long fractions whose lowest terms are known without a gcd. tests/exponents.tests compares each exponent with the same number written out in full. test/importer.sh releases a program that imports the package with five kinds of part, and checks that it needn't prove any of the package's claims. test/readme.sh runs the three programs above.
