@@ -167,31 +167,31 @@ A plan does one multiplication and one addition for each edge. With 100,000 part
 A schedule does one multiplication for each contribution that it lists, and sorts each part's days and then the orders. Empty days cost nothing. Scheduling that large bill, with one row for each part, took 1.4 s. A chain of 100 parts with demand on all 20,001 days has two million rows and as many orders, and took 3 s and 1.5 GB. An order's open day is found by binary search, however long the closure. Closing all 20,001 days, latest first, took 0.04 s.
 
 ## What's proved
-The proofs are checked for parts that are Ints, and cover the calls that return or fail. They don't rule out a panic.
+These rules are proved for parts that are Ints. Other kinds of part, such as Texts, run the same code, but are only tested. The proofs say what a call returns or refuses, and don't rule out a panic.
 
 **Bills and loops**
-- A bill has the parts of every edge and the loose parts, and no others. Between any two parts it has just the total of the edges that were given, and every part comes after its parents.
+- A bill has just the parts that you named, in an edge or as loose parts, and lists each after its parents. What a parent needs of a child is exactly the total of the edges that you gave for that pair.
 - Edges that have a loop are always refused.
-- A refusal always shows a loop that's really in the edges, with no part in it twice, so nothing else is refused. The graph library doesn't prove the loop that it finds, so this is checked on every refusal, and a false loop would panic.
+- A refusal shows a loop that's really in the edges, with no part in it twice, so edges with no loop are never refused. This is checked on every refusal: if the graph library ever reported a false loop, the call would panic.
 
 **Plans**
 - A plan has one line for each part, in the bill's order. It's refused just when the request names an unknown part, and the refusal names such a part.
 - A part's gross demand is exactly its direct request plus its contributions. Each contribution is what's finally planned for that parent times the quantity for one unit, and no parent that needs any is missing.
-- Stock is taken once, from the whole gross demand, and the rest is rounded once, up to the nearest whole number of batches.
+- Stock is taken off the whole gross demand, once. If the part has a batch size, the rest is rounded up to whole batches, once.
 - Stock plus what's planned always covers the demand. No more stock is used than there is, and no batch is planned that could be done without.
 
 **Requests**
 - Adding demand, stock or a delivery adds exactly that much to that part, and to that day if it has one, and changes nothing else. A part's demand on all days adds up to the demand that a plan uses.
 - A day or a lead time is refused just when it's beyond the limits, and then the request is as it was. A new lead time replaces the earlier one.
-- A new request has no closed days. Closing a day closes just that day, and changes nothing else. A refusal to close one gives that day.
+- A new request has no closed days. Closing a day closes just that day, and changes nothing else. If that's refused, the refusal names the day.
 
 **Schedules**
 - A schedule lists every part, in the bill's order. It's refused just when the request names an unknown part, and the refusal names such a part.
-- A part has one row for each day on which its gross demand or its deliveries are above zero, earliest first, and no others. The row has just that day's request and deliveries.
+- A part has one row for each day on which its gross demand or its deliveries are above zero, earliest first, and no others. A row shows exactly what was requested and delivered for its day.
 - Each day's gross demand is exactly that day's request plus its contributions. Each contribution is the total of a parent's orders that start on that day times the quantity for one unit, and none is missing.
-- What's left at the end of a day is the stock, plus all that's been delivered and ordered to be due by then, less the gross demand so far. That's never short.
+- What's left at the end of a day is the stock, plus all that's been delivered and ordered to be due by then, less the gross demand so far. It's never below zero, but that counts every order as arriving when it's due, even one that's marked late.
 - An order is whole batches, and leaves less than a batch at the end of the day that it's due, or nothing if the part has no batch size. So no batch could have waited a day or been done without.
-- The list of orders has just those that the rows show, once each, and none for zero. They're sorted by start day, then by the bill's order, and then by due day.
+- `orders` has each order that the rows show, once, and no others. None is for zero. They're sorted by start day, then by the bill's order, and then by due day.
 - No order starts on a closed day. Each starts on the last open day that leaves it its whole lead time, which with no closed days is one lead time before it's due. It's late just when it starts before day 0.
 - If the request has no deliveries, a part's orders add up to exactly what the plan says to get.
 
@@ -200,9 +200,9 @@ The proofs are checked for parts that are Ints, and cover the calls that return 
 - It always ends, and it's refused just when the part is unknown.
 
 **Quantities**
-- Adding, subtracting, multiplying, dividing, comparing and rounding up are exact, and so is any number that `to_int` returns. That rests on one thing which is checked on every call: that a fraction's common factor leaves no remainder.
+- Adding, subtracting, multiplying, dividing, comparing and rounding up are exact, and so is any number that `to_int` returns. One step is checked on every call: when a fraction is reduced, the common factor has to divide it evenly, or the call panics.
 - `Quantity.read` returns exactly the amount that's written, which with an exponent is the number times that power of ten. It takes digits with at most one point, alone or with an exponent from -400 to 400, and a fraction of whole numbers whose denominator isn't zero. It refuses everything else.
-- If the gcd of the `big` library is right, which is only tested, then every quantity is in lowest terms. So `==` holds just for equal amounts, `is_whole` is true just for whole ones, and `to_int` returns every whole amount that fits.
+- Every quantity is in lowest terms. So `==` holds just for equal amounts, `is_whole` is true just for whole ones, and `to_int` returns every whole amount that fits. All of that assumes that the `big` library finds the greatest common factor (gcd), which is only tested.
 
 ## What's only tested
 - That `Bill.new` doesn't panic, which it would if the graph library reported a false loop.
