@@ -141,6 +141,8 @@ pub fn Quantity.round_up(self, step: Quantity) -> Quantity {
   rounded
 }
 
+pub fn Quantity.checked_round_up(self, step: Quantity) -> Quantity? { @round_up(step) }
+
 fn ceil_div(number: Nat, divisor: Nat) -> Nat {
   proved require divisor.value() > 0
 

@@ -1,4 +1,5 @@
 import json
+import ./helpers { amount }
 
 type Top = Int where 0 <= it <= 1_000
 type Bottom = Int where 1 <= it <= 1_000
@@ -35,6 +36,17 @@ test "a product can outgrow an Int" {
 expect Quantity(1, 3).checked_sub(Quantity(1, 2)) is none
 expect Quantity(1).checked_div(Quantity(0)) is none
 expect Quantity.from_big(Nat.from_u64(1), Nat.zero()) is none
+
+test "both ways of rounding up give the next multiple of the step" {
+  (exact, step, rounded) =
+    each(("7", "5", "10"), ("10", "5", "10"), ("0", "5", "0"), ("10000/9371", "0.0001", "1.0672"))
+  expect amount(exact).checked_round_up(amount(step)) == amount(rounded)
+  expect amount(exact).round_up(amount(step)) == amount(rounded)
+}
+
+test "rounding up to a step of zero gives none" {
+  expect Quantity(each(7, 0)).checked_round_up(amount("0")) is none
+}
 
 expect Quantity(12, 4).to_int() == 3
 expect Quantity(1, 2).to_int() is none
