@@ -141,7 +141,13 @@ pub fn Quantity.round_up(self, step: Quantity) -> Quantity {
   rounded
 }
 
-pub fn Quantity.checked_round_up(self, step: Quantity) -> Quantity? { @round_up(step) }
+// Like `round_up`, but returns none if the step is zero.
+pub fn Quantity.checked_round_up(self, step: Quantity) -> Quantity? {
+  claim if result is some(rounded) { rounded.value().is_rounded_up(@value(), step.value()) }
+  claim (result is none) == (step.value().top == 0)
+
+  @round_up(step)
+}
 
 fn ceil_div(number: Nat, divisor: Nat) -> Nat {
   proved require divisor.value() > 0

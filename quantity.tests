@@ -48,6 +48,18 @@ test "rounding up to a step of zero gives none" {
   expect Quantity(each(7, 0)).checked_round_up(amount("0")) is none
 }
 
+// A claim says nothing of a call that panics, so this makes the calls.
+test "arithmetic answers or returns none" (a: Count, b: Divisor, c: Count, d: Divisor) {
+  left = Quantity(each(a, 0), b)
+  right = Quantity(each(c, 0), d)
+  expect left.add(right).is_zero() == (left.is_zero() and right.is_zero())
+  expect left.mul(right).is_zero() == (left.is_zero() or right.is_zero())
+  expect (left.checked_sub(right) is none) == (left.compare(right) < 0)
+  expect (left.checked_div(right) is none) == right.is_zero()
+  expect (left.checked_round_up(right) is none) == right.is_zero()
+  if not right.is_zero() { expect left.checked_round_up(right) == left.round_up(right) }
+}
+
 expect Quantity(12, 4).to_int() == 3
 expect Quantity(1, 2).to_int() is none
 expect Quantity(Int.max_value()).add(Quantity(1)).to_int() is none
