@@ -17,6 +17,7 @@ None.
 11. Without deliveries, dates never change how much: a part's orders add up to exactly what the plan says to get.
 12. No order starts on a closed day.
 13. An order starts on the last open day that leaves it its whole lead time. With no closed days, that's exactly one lead time before it's due.
+14. `checked_round_up` never panics, and gives none just when the step is zero. Otherwise it gives what `round_up` does.
 
 ## Other rules
 - Demand, stock, a batch size, a lead time or a delivery for a part that isn't in the bill is refused by both the plan and the schedule, even if it's zero, since a misspelled name would otherwise leave real stock unused without a word. A part that really stands alone can be named when the bill is made.

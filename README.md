@@ -60,7 +60,9 @@ Indexing a plan or `parents` by an unknown part panics, as with any Map, so use 
 | `supply.planned` | `net` rounded up to whole batches: what to make or buy, and what's passed down |
 | `supply.left_over` | The unused stock, or the rest of the last batch |
 
-A `Quantity` is a fraction of any size that's zero or more, such as `Quantity(3)` or `Quantity(1, 3)`. `Quantity.read(text)` takes `12`, `0.25` or `1/3`, and returns none for anything else. It prints exactly, as a decimal if it has one and otherwise as a fraction, and `to_fixed(2, :half_up)` rounds it for display. It also has `==`, `compare`, `add`, `checked_sub`, `mul`, `checked_div`, `round_up`, `is_zero`, `is_whole` and `to_int`. Units are up to you: keep to one for each part.
+A `Quantity` is a fraction of any size that's zero or more, such as `Quantity(3)` or `Quantity(1, 3)`. `Quantity.read(text)` takes `12`, `0.25` or `1/3`, and returns none for anything else. It prints exactly, as a decimal if it has one and otherwise as a fraction, and `to_fixed(2, :half_up)` rounds it for display. It also has `==`, `compare`, `add`, `checked_sub`, `mul`, `checked_div`, `round_up`, `checked_round_up`, `is_zero`, `is_whole` and `to_int`. Units are up to you: keep to one for each part.
+
+Both ways of rounding up give the smallest multiple of a step that's at least the quantity. **`round_up(step)` needs a step above zero, and panics otherwise.** `checked_round_up(step)` returns none for a step of zero, so use it for one that you read from outside.
 
 A whole number or a decimal may have an exponent from -400 to 400, as in `5e-05`, `5.00E-05` or `2.5e+3`, and is then exactly that number times that power of ten. Any other exponent is refused, and so is one in a fraction. JSON may give a quantity as a string or as a number, with the same rules. What's printed or written to JSON never has an exponent.
 

@@ -129,7 +129,8 @@ pub fn Quantity.checked_div(self, divisor: Quantity) -> Quantity? {
   @mul(Quantity { numerator: divisor.denominator, denominator: divisor.numerator })
 }
 
-// Returns the smallest whole multiple of `step` that's at least this much.
+// Returns the smallest whole multiple of `step` that's at least this much. It panics if the step is
+// zero, so use `checked_round_up` for a step from outside.
 pub fn Quantity.round_up(self, step: Quantity) -> Quantity {
   require not step.is_zero()
 
@@ -146,7 +147,7 @@ pub fn Quantity.checked_round_up(self, step: Quantity) -> Quantity? {
   claim if result is some(rounded) { rounded.value().is_rounded_up(@value(), step.value()) }
   claim (result is none) == (step.value().top == 0)
 
-  @round_up(step)
+  if step.is_zero() { none } else { @round_up(step) }
 }
 
 fn ceil_div(number: Nat, divisor: Nat) -> Nat {
