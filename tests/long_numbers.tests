@@ -3,7 +3,7 @@
 
 import big { Nat }
 import json
-import quantities { Quantity }
+import quantities { Bill, Edge, Quantity, Request }
 import random
 
 data Pair { top: Nat, bottom: Nat }
@@ -108,4 +108,23 @@ test "a decimal of thousands of places is read and printed with none of them los
   (units, decimals) = "{made}".cut('.')
   expect decimals?.size == places and "{units}{decimals else ""}" == "{made.numerator}"
   expect Quantity.read("{made}") == made
+}
+
+test "long shares of a part that add up to one need just one batch" {
+  n = Nat.from_u64(3).pow(200)
+  share = over(Nat.from_u64(1), n)
+  rest = Quantity(1).checked_sub(share) else panic("a share is below one")
+  bill = Bill<Text>.new([
+    Edge { parent: "a", child: "s", quantity: share },
+    Edge { parent: "b", child: "s", quantity: rest },
+  ])
+
+  var request = Request<Text>()
+  for part in ["a", "b"] { request.add_demand(part, Quantity(1)) }
+  request.set_batch_size("s", Quantity(1))
+  line = bill.plan(request)["s"]
+  expect "{line.gross}" == "1" and line.gross.is_whole() and line.gross == Quantity(1)
+  expect line.supply.planned == Quantity(1) and line.supply.left_over == Quantity(0)
+  row = bill.schedule(request).rows["s"][0]
+  expect row.gross == Quantity(1) and row.ordered == Quantity(1) and row.left_over == Quantity(0)
 }
