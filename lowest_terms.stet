@@ -1,8 +1,8 @@
 // What lowest terms are, and why a fraction has only one such form. Nothing here is compiled.
 
-part proofs/coprime
+part proofs/combinations, proofs/coprime
 
-import big { Nat }
+import big { Nat, power }
 import ./fraction { Fraction }
 
 // Euclid's algorithm.

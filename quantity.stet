@@ -5,10 +5,11 @@ part quantity_text
 
 import big { Nat }
 import system
+import ./factors { cancel, common_factor, gcd_of }
 import ./fraction { Fraction, Whole, whole }
 import ./lowest_terms {
-  cancels_fully, cross_cancels, is_library_gcd_right, is_lowest, lowest_is_unique,
-  only_shared_cancels, stays_lowest,
+  cancels_fully, combination_cancels, cross_cancels, is_library_gcd_right, is_lowest,
+  lowest_is_unique, only_shared_cancels, stays_lowest,
 }
 import ./notation { amount_of, decimal_of, exponent_of, scale_of }
 
@@ -183,7 +184,7 @@ fn align(a: Quantity, b: Quantity) -> Aligned {
   claim result.cancels_only_shared(result.left.value() + result.right.value())
   claim result.cancels_only_shared(result.left.value() - result.right.value())
 
-  shared = a.denominator.gcd(b.denominator)
+  shared = gcd_of(a.denominator, b.denominator)
   only_a = cancel(a.denominator, shared)
   only_b = cancel(b.denominator, shared)
   proof {
@@ -226,19 +227,13 @@ fn reduced(take numerator: Nat, take denominator: Nat) -> Quantity {
 
   // Most quantities are whole, and this spares them the gcd.
   if denominator.to_u64() == 1 { return Quantity { numerator, denominator } }
-  common = numerator.gcd(denominator)
+  common = common_factor(numerator, denominator)
   top = cancel(numerator, common)
   bottom = cancel(denominator, common)
-  proof cancels_fully(Fraction { top: top.value(), bottom: bottom.value() }, common.value())
+  proof combination_cancels(
+    common.value(),
+    Fraction { top: numerator.value(), bottom: denominator.value() },
+    Fraction { top: top.value(), bottom: bottom.value() },
+  )
   Quantity { numerator: top, denominator: bottom }
-}
-
-// The library's gcd isn't proved, so this checks that it leaves no remainder.
-fn cancel(number: Nat, factor: Nat) -> Nat {
-  claim result.value() * factor.value() == number.value() and factor.value() > 0
-
-  if factor.to_u64() == 1 { return number }
-  division = number.div_rem(factor) else panic("the gcd of a fraction isn't zero")
-  if not division.remainder.is_zero() { panic("a gcd divides both of its numbers") }
-  division.quotient
 }

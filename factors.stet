@@ -1,0 +1,101 @@
+// Finds and cancels common factors. A gcd of two long numbers takes as long as a dozen of their
+// products, so this does without one where it can.
+
+import big { Nat, power }
+import ./fraction { Fraction }
+import ./lowest_terms {
+  by_weights, gcd, gcd_is_combination, is_combination, is_library_gcd_right, tens_run_out,
+}
+
+// The library's gcd is quick enough for a number of fewer bits than this.
+const long_bits = 512
+
+// Returns all that cancels from a fraction.
+pub fn common_factor(top: Nat, bottom: Nat) -> Nat {
+  claim if is_library_gcd_right() {
+    is_combination(result.value(), Fraction { top: top.value(), bottom: bottom.value() })
+  }
+
+  // Recognizing a decimal takes a long product, which is slower than a gcd with a far shorter top.
+  if long_bits <= bottom.bit_length() <= 8 * top.bit_length() {
+    if decimal_factor(top, bottom) is some(common) { return common }
+  }
+
+  gcd_of(top, bottom)
+}
+
+// Finds what cancels from a long decimal by trying just a few twos and fives. Returns none if it
+// isn't a decimal, or if those weren't enough.
+fn decimal_factor(top: Nat, bottom: Nat) -> Nat? {
+  spec given = Fraction { top: top.value(), bottom: bottom.value() }
+
+  claim if is_library_gcd_right() and result is some(found) { is_combination(found.value(), given) }
+
+  tens = try as_tens(bottom)
+  limit = tens.rest.mul(Nat.from_u64(1_000_000_000_000))
+  common = gcd_of(top, gcd_of(bottom, Nat.from_u64(10).mul(limit)))
+  spare = try limit.div_rem(common)
+  if not spare.remainder.is_zero() { return none }
+  proof if is_library_gcd_right() {
+    multiple = limit.value() * power(5, tens.fives) * power(2, tens.twos)
+    by_weights(multiple, given, 0, 1_000_000_000_000)
+    tens_run_out(
+      given,
+      limit.value(),
+      tens.twos,
+      tens.fives,
+      common.value(),
+      spare.quotient.value(),
+    )
+  }
+
+  common
+}
+
+// A denominator that's all twos and fives, apart from a short `rest`. That lets in a decimal that's
+// been multiplied by a fraction such as 1/3.
+data Tens { twos: Size, fives: Size, rest: Nat }
+
+fn as_tens(number: Nat) -> Tens? {
+  claim if result is some(tens) {
+    number.value() == tens.rest.value() * power(5, tens.fives) * power(2, tens.twos)
+  }
+
+  // The library's count of zeros isn't proved, so this checks it.
+  twos = try Size.of(try number.trailing_zeros())
+  odd = number.shr(twos)
+  if odd.shl(twos).compare(number) != 0 { return none }
+
+  // Each five takes log2(5) bits, so this leaves about a word for the rest.
+  fives =
+    try Size.of(try max(odd.bit_length() - 60, 0).mul_div(1_000_000_000, 2_321_928_095, :down))
+  division = try odd.div_rem(Nat.from_u64(5).pow(fives))
+  if division.remainder.is_zero() { Tens { twos, fives, rest: division.quotient } } else { none }
+}
+
+pub fn gcd_of(a: Nat, b: Nat) -> Nat {
+  claim if is_library_gcd_right() {
+    result.value() == gcd(a.value(), b.value())
+      and is_combination(result.value(), Fraction { top: a.value(), bottom: b.value() })
+  }
+
+  proof gcd_is_combination(a.value(), b.value())
+
+  // The library would make a pass over the other number.
+  if a.to_u64() == 1 or b.to_u64() == 1 {
+    prove gcd(a.value(), b.value()) == 1 by { unfold gcd(a.value(), b.value()) 4 }
+    return Nat.from_u64(1)
+  }
+
+  a.gcd(b)
+}
+
+// The library's gcd isn't proved, so this checks that it leaves no remainder.
+pub fn cancel(number: Nat, factor: Nat) -> Nat {
+  claim result.value() * factor.value() == number.value() and factor.value() > 0
+
+  if factor.to_u64() == 1 { return number }
+  division = number.div_rem(factor) else panic("the gcd of a fraction isn't zero")
+  if not division.remainder.is_zero() { panic("a gcd divides both of its numbers") }
+  division.quotient
+}
