@@ -19,6 +19,7 @@ import ./rows {
   Flows, Row, gross_in, has_day, has_totals, is_busy, is_carried_forward, is_earliest_first,
   is_just_in_time, ordered_in, orders_as_one,
 }
+import ./sums { sum }
 import ./tally {
   has_grown, is_product, is_total_of, stays_total, terms_of, total_of, value_or_zero,
 }

@@ -4,11 +4,12 @@
 import big { Nat, power }
 import ./fraction { Fraction }
 import ./lowest_terms {
-  by_weights, gcd, gcd_is_combination, is_combination, is_library_gcd_right, tens_run_out,
+  by_weights, combination_cancels, combines_through, gcd, gcd_is_combination, is_combination,
+  is_library_gcd_right, lowest_has_one, tens_run_out,
 }
 
 // The library's gcd is quick enough for a number of fewer bits than this.
-const long_bits = 512
+pub const long_bits = 512
 
 // Returns all that cancels from a fraction.
 pub fn common_factor(top: Nat, bottom: Nat) -> Nat {
@@ -71,6 +72,47 @@ fn as_tens(number: Nat) -> Tens? {
     try Size.of(try max(odd.bit_length() - 60, 0).mul_div(1_000_000_000, 2_321_928_095, :down))
   division = try odd.div_rem(Nat.from_u64(5).pow(fives))
   if division.remainder.is_zero() { Tens { twos, fives, rest: division.quotient } } else { none }
+}
+
+// What two denominators share, and what's left of each without that.
+pub data Overlap { shared: Nat, only_left: Nat, only_right: Nat }
+
+pub spec fn Overlap.only(self) -> Fraction {
+  Fraction { top: @only_left.value(), bottom: @only_right.value() }
+}
+
+pub fn overlap(left: Nat, right: Nat) -> Overlap {
+  claim left.value() == result.only_left.value() * result.shared.value()
+  claim right.value() == result.only_right.value() * result.shared.value()
+  claim result.only_right.value() > 0
+  claim if is_library_gcd_right() { is_combination(1, result.only()) }
+
+  // This is the gcd's first step, and its quotient saves dividing the longer number again.
+  division = left.div_rem(right) else panic("a denominator isn't zero")
+  if division.remainder.is_zero() {
+    proof by_weights(1, Fraction { top: division.quotient.value(), bottom: 1 }, 0, 1)
+    return Overlap { shared: right, only_left: division.quotient, only_right: Nat.from_u64(1) }
+  }
+
+  shared = gcd_of(right, division.remainder)
+  only_right = cancel(right, shared)
+  rest = cancel(division.remainder, shared)
+  only_left = division.quotient.mul(only_right).add(rest)
+  proof if is_library_gcd_right() {
+    step = Fraction { top: only_right.value(), bottom: rest.value() }
+    only = Fraction { top: only_left.value(), bottom: only_right.value() }
+    combination_cancels(
+      shared.value(),
+      Fraction { top: right.value(), bottom: division.remainder.value() },
+      step,
+    )
+    lowest_has_one(step)
+    by_weights(step.top, only, 0, 1)
+    by_weights(step.bottom, only, 1, -division.quotient.value())
+    combines_through(1, step.top, step.bottom, only)
+  }
+
+  Overlap { shared, only_left, only_right }
 }
 
 pub fn gcd_of(a: Nat, b: Nat) -> Nat {

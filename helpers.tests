@@ -1,3 +1,5 @@
+import big { Nat }
+import random
 import ./bill { Bill }
 import ./edges { Edge }
 import ./quantity { Quantity }
@@ -44,4 +46,19 @@ fn number(text: Str) -> Int { text.to_int() else panic("a test's number is valid
 // Writes a Map's entries in order, as in "wheel 2, frame 1".
 pub fn listing(quantities: Map<Text, Quantity>) -> Text {
   quantities.map((part, quantity) => "{part} {quantity}").join(", ")
+}
+
+// Returns a fraction whose denominator is some of these factors, so that two of them share many.
+pub fn made_of(factors: [Nat], chance: F64, edit rng: random.Rng) -> Quantity {
+  var bottom = Nat.from_u64(1)
+  for factor in factors {
+    if rng.chance(chance) { bottom = bottom.mul(factor) }
+  }
+
+  Quantity.from_big(Nat.from_bytes(rng.bytes(rng.below(200))), bottom)
+    else panic("no factor is zero")
+}
+
+pub fn random_factors(edit rng: random.Rng) -> List<Nat> {
+  List.filled_by(12, _ => Nat.from_bytes(rng.bytes(1 << rng.below(7))).add(Nat.from_u64(1)))
 }

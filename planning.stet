@@ -111,7 +111,7 @@ fn settle<Part: Key + Copy + Owned>(
   claim adds_up(result, request.demand.get(part)) and is_supplied(result, request, part)
 
   requested = request.demand.get(part) else Quantity(0)
-  needed = tally.sum(contributions.values())
+  needed = sum(contributions.values())
   gross = requested.add(needed)
   proof {
     // The prover finds this by itself, but only after a long search.

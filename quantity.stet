@@ -8,8 +8,8 @@ import system
 import ./factors { cancel, common_factor, gcd_of }
 import ./fraction { Fraction, Whole, whole }
 import ./lowest_terms {
-  cancels_fully, combination_cancels, cross_cancels, is_library_gcd_right, is_lowest,
-  lowest_is_unique, only_shared_cancels, stays_lowest,
+  cancels_fully, combination_cancels, cross_cancels, is_combination, is_library_gcd_right,
+  is_lowest, lowest_is_unique, only_shared_cancels, stays_lowest,
 }
 import ./notation { amount_of, decimal_of, exponent_of, scale_of }
 
@@ -228,12 +228,24 @@ fn reduced(take numerator: Nat, take denominator: Nat) -> Quantity {
   // Most quantities are whole, and this spares them the gcd.
   if denominator.to_u64() == 1 { return Quantity { numerator, denominator } }
   common = common_factor(numerator, denominator)
+  reduced_by(numerator, denominator, common)
+}
+
+// Like `reduced`, given all that cancels.
+pub fn reduced_by(numerator: Nat, denominator: Nat, common: Nat) -> Quantity {
+  spec given = Fraction { top: numerator.value(), bottom: denominator.value() }
+
+  proved require given.bottom > 0
+  proved require if is_library_gcd_right() { is_combination(common.value(), given) }
+
+  claim result.value().equals(given)
+
   top = cancel(numerator, common)
   bottom = cancel(denominator, common)
-  proof combination_cancels(
-    common.value(),
-    Fraction { top: numerator.value(), bottom: denominator.value() },
-    Fraction { top: top.value(), bottom: bottom.value() },
-  )
+  proof combination_cancels(common.value(), given, Fraction {
+    top: top.value(),
+    bottom: bottom.value(),
+  })
+
   Quantity { numerator: top, denominator: bottom }
 }

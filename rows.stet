@@ -10,7 +10,8 @@ import ./netting {
   BatchSize, Supply, does_no_harm, follows_rules, has_spare, is_least, supply_for, supply_is_least,
 }
 import ./quantity { Quantity }
-import ./tally { sum, value_or_zero }
+import ./sums { sum }
+import ./tally { value_or_zero }
 import ./totals { are_valid, same_value }
 
 // One part's demand on one day, where it comes from, and how it's met.

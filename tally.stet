@@ -58,27 +58,6 @@ pub proof fn stays_total(held: Quantity?, terms: [Fraction], more: Quantity, nex
   total_grows(terms, value_or_zero(held), more.value(), next.value())
 }
 
-pub fn sum(terms: [Quantity]) -> Quantity {
-  claim result.value().equals(total(terms.map(term => term.value())))
-
-  var so_far = Quantity(0)
-  for at, term in terms {
-    // The running sum is the exact total of the terms so far.
-    invariant so_far.value().equals(total(terms[..at].map(each => each.value())))
-
-    next = so_far.add(term)
-    proof total_grows(
-      terms[..at].map(each => each.value()),
-      so_far.value(),
-      term.value(),
-      next.value(),
-    )
-    so_far = next
-  }
-
-  so_far
-}
-
 pub spec fn is_product(needed: Quantity?, planned: Quantity, per_unit: Quantity) -> Bool {
   opaque
 

@@ -34,6 +34,80 @@ pub proof fn gcd_is_combination(a: Int, b: Int) {
   by_weights(gcd(a, b), Fraction { top: a, bottom: b }, weights.first, weights.second)
 }
 
+pub proof fn lowest_has_one(of: Fraction) {
+  require of.bottom >= 0
+
+  claim if is_lowest(of) { is_combination(1, of) }
+
+  gcd_is_combination(of.top, of.bottom)
+}
+
+pub proof fn either_sign(n: Int, of: Fraction, other: Fraction) {
+  require is_combination(n, of),
+    other.bottom == of.bottom,
+    other.top == of.top or other.top == -of.top
+
+  claim is_combination(n, other)
+
+  weights = weights_for(n, of)
+  by_weights(
+    n,
+    other,
+    if other.top == of.top { weights.first } else { -weights.first },
+    weights.second,
+  )
+}
+
+// A combination of two combinations is one too.
+pub proof fn combines_through(n: Int, a: Int, b: Int, of: Fraction) {
+  require is_combination(n, Fraction { top: a, bottom: b })
+  require is_combination(a, of), is_combination(b, of)
+
+  claim is_combination(n, of)
+
+  weights = weights_for(n, Fraction { top: a, bottom: b })
+  combine(n, of, a, weights.first, b, weights.second)
+}
+
+// Adding a term that's in lowest terms lets no more cancel than what the two bottoms share. `only`
+// has what's left of them without that.
+pub proof fn sum_has_combination(
+  a: Fraction,
+  bound: Int,
+  term: Fraction,
+  shared: Int,
+  only: Fraction,
+  sum: Fraction,
+) {
+  require is_combination(bound, a), is_combination(1, term), is_combination(1, only)
+  require a.bottom == only.top * shared, term.bottom == only.bottom * shared
+  require sum.top == a.top * only.bottom + term.top * only.top
+  require sum.bottom == a.bottom * only.bottom, sum.bottom >= 0
+
+  claim is_combination(bound * shared, sum)
+
+  // It holds once it's multiplied by the square of either side's own factor.
+  p = only.top
+  q = only.bottom
+  x = weights_for(bound, a)
+  y = weights_for(1, term)
+  by_weights(
+    bound * shared * q * q,
+    sum,
+    x.first * shared * q,
+    x.second * shared * q - term.top * x.first,
+  )
+  by_weights(shared * p * p, sum, y.first * shared * p, y.second * shared * p - a.top * y.first)
+
+  // Those squares are coprime, as cubing `p * u + q * v == 1` shows.
+  u = weights_for(1, only).first
+  v = weights_for(1, only).second
+  for_p = u * u * (p * u + 3 * q * v)
+  for_q = v * v * (q * v + 3 * p * u)
+  prove p * p * for_p + q * q * for_q == 1
+  combine(bound * shared, sum, bound * shared * q * q, for_q, shared * p * p, bound * for_p)
+}
+
 // Take a bottom that has only twos and fives besides what's in `limit`. If one more ten than that
 // finds no more to cancel, then no number of them would.
 pub proof fn tens_run_out(

@@ -1,0 +1,106 @@
+// A total that puts off being reduced to lowest terms. Where long fractions meet, that's by far the
+// slowest part of adding them, and this way it's done once for all of them.
+
+import big { Integer, Nat }
+import ./factors { common_factor, gcd_of, overlap }
+import ./fraction { Fraction }
+import ./lowest_terms {
+  by_weights, combines_through, is_combination, is_library_gcd_right, is_lowest, lowest_has_one,
+  sum_has_combination, either_sign,
+}
+import ./quantity { Quantity, reduced_by }
+
+// All that could cancel from it divides `bound`. That's short unless long denominators have met and
+// had much in common, so short terms never call for a long gcd.
+pub type RunningTotal { top: Integer, bottom: Nat, bound: Nat } where not bottom.is_zero()
+  claim if is_library_gcd_right() {
+    is_combination(@bound.value(), Fraction { top: @top.value(), bottom: @bottom.value() })
+  }
+
+pub spec fn RunningTotal.value(self) -> Fraction {
+  claim result.bottom > 0
+
+  Fraction { top: @top.value(), bottom: @bottom.value() }
+}
+
+// The total without its sign.
+pub spec fn RunningTotal.magnitude(self) -> Fraction {
+  Fraction { top: @top.magnitude.value(), bottom: @bottom.value() }
+}
+
+pub fn RunningTotal.new(start: Quantity) -> RunningTotal {
+  claim result.value() == start.value()
+
+  proof lowest_has_one(start.value())
+  RunningTotal {
+    top: start.numerator.to_integer(),
+    bottom: start.denominator,
+    bound: Nat.from_u64(1),
+  }
+}
+
+pub fn RunningTotal.add(edit self, term: Quantity) {
+  claim @value().equals((old self).value().plus(term.value()))
+
+  if not term.is_zero() { self = @with_term(term, is_negative: false) }
+}
+
+// Whether reducing it would take a gcd of numbers that have more bits than this.
+pub fn RunningTotal.has_put_off(self, bits: Int) -> Bool { @bound.bit_length() > bits }
+
+// Returns the total in lowest terms, without its sign.
+pub fn RunningTotal.reduced(self) -> Quantity {
+  claim result.value().equals(@magnitude())
+
+  @reduced_within(@bound)
+}
+
+fn RunningTotal.reduced_within(self, bound: Nat) -> Quantity {
+  proved require if is_library_gcd_right() { is_combination(bound.value(), @value()) }
+
+  claim result.value().equals(@magnitude())
+
+  in_top = common_factor(@top.magnitude, bound)
+  common = gcd_of(@bottom, in_top)
+  proof if is_library_gcd_right() {
+    given = @magnitude()
+    either_sign(bound.value(), @value(), given)
+    by_weights(given.top, given, 1, 0)
+    by_weights(given.bottom, given, 0, 1)
+    combines_through(in_top.value(), given.top, bound.value(), given)
+    combines_through(common.value(), given.bottom, in_top.value(), given)
+  }
+
+  reduced_by(@top.magnitude, @bottom, common)
+}
+
+fn RunningTotal.with_term(self, term: Quantity, is_negative: Bool) -> RunningTotal {
+  spec signed = Fraction {
+    top: if is_negative { -term.value().top } else { term.value().top },
+    bottom: term.value().bottom,
+  }
+
+  claim result.value().equals(@value().plus(signed))
+
+  both = overlap(@bottom, term.denominator)
+  change = Integer.from_sign_and_magnitude(is_negative, term.numerator.mul(both.only_left))
+  top = Integer.from_sign_and_magnitude(@top.negative, @top.magnitude.mul(both.only_right))
+    .add(change)
+  bottom = @bottom.mul(both.only_right)
+
+  // The denominator is always a bound, so this takes whichever is shorter.
+  is_shorter = @bound.bit_length() + both.shared.bit_length() < bottom.bit_length()
+  bound = if is_shorter { @bound.mul(both.shared) } else { bottom }
+  proof {
+    sum = Fraction { top: top.value(), bottom: bottom.value() }
+    prove sum.top == @value().top * both.only().bottom + signed.top * both.only().top
+    by_weights(sum.bottom, sum, 0, 1)
+    if is_library_gcd_right() {
+      lowest_has_one(term.value())
+      either_sign(1, term.value(), signed)
+      sum_has_combination(@value(), @bound.value(), signed, both.shared.value(), both.only(), sum)
+    }
+  }
+
+  RunningTotal { top, bottom, bound }
+}

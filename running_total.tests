@@ -1,0 +1,19 @@
+import random
+import ./helpers { made_of, random_factors }
+
+test "a running total comes to what plain addition does" (seed: Int) {
+  var rng = random.new(seed), plain = Quantity(0), running = RunningTotal(Quantity(0))
+  factors = random_factors(edit rng)
+  chance = each(0.1, 0.5, 1.0)
+  for _ in 0..6 {
+    term = made_of(factors, chance, edit rng)
+    plain = plain.add(term)
+    running.add(term)
+    expect running.reduced() == plain
+  }
+
+  // With this last term, the whole denominator cancels.
+  whole = plain.round_up(Quantity(1))
+  running.add(whole.checked_sub(plain) else panic("it was rounded up"))
+  expect running.reduced() == whole
+}

@@ -1,0 +1,22 @@
+import big { Nat }
+import random
+import ./helpers { made_of, random_factors }
+
+test "long and short terms come to what adding them in turn does" (seed: Int) {
+  var rng = random.new(seed)
+  factors = random_factors(edit rng)
+  terms = List.filled_by(rng.below(8), _ => made_of(factors, rng.float(), edit rng))
+  expect sum(terms) == added_in_turn(terms)
+}
+
+test "long terms that cancel each other leave no long denominator behind" {
+  var terms = List<Quantity>()
+  for i in 0..100 {
+    bottom = Nat.from_u64(1).shl(600).add(Nat.from_u64(u64(2 * i + 1)))
+    share = Quantity.from_big(Nat.from_u64(1), bottom) else panic("it isn't zero")
+    terms.extend([share, Quantity(1).checked_sub(share) else panic("a share is below one")])
+  }
+
+  expect sum(terms) == Quantity(100)
+  expect not running_total_of(terms).has_put_off(10 * 600)
+}
