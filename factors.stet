@@ -11,6 +11,11 @@ import ./lowest_terms {
 // The library's gcd is quick enough for a number of fewer bits than this.
 pub const long_bits = 512
 
+// Whether a number is long, and this multiple of it isn't much longer.
+pub fn is_alike(number: Nat, multiple: Nat) -> Bool {
+  number.bit_length() >= long_bits and 2 * multiple.bit_length() <= 3 * number.bit_length()
+}
+
 // Returns all that cancels from a fraction.
 pub fn common_factor(top: Nat, bottom: Nat) -> Nat {
   claim if is_library_gcd_right() {
@@ -19,20 +24,49 @@ pub fn common_factor(top: Nat, bottom: Nat) -> Nat {
 
   // Recognizing a decimal takes a long product, which is slower than a gcd with a far shorter top.
   if long_bits <= bottom.bit_length() <= 8 * top.bit_length() {
-    if decimal_factor(top, bottom) is some(common) { return common }
+    if as_tens(bottom) is some(tens) and decimal_factor(top, bottom, tens) is some(common) {
+      return common
+    }
   }
 
   gcd_of(top, bottom)
 }
 
-// Finds what cancels from a long decimal by trying just a few twos and fives. Returns none if it
-// isn't a decimal, or if those weren't enough.
-fn decimal_factor(top: Nat, bottom: Nat) -> Nat? {
+// Returns what each top shares with one bottom. However many there are, it takes just one long gcd,
+// unless they have much to cancel.
+pub fn common_factors(tops: [Nat], bottom: Nat) -> List<Nat> {
+  claim result.size == tops.size
+  claim every i, top in tops {
+    if is_library_gcd_right() {
+      is_combination(result[i].value(), Fraction { top: top.value(), bottom: bottom.value() })
+    }
+  }
+
+  if as_tens(bottom) is some(tens) {
+    return tops.map(top => decimal_factor(top, bottom, tens) else gcd_of(top, bottom))
+  }
+
+  // Whatever one of them shares with the bottom, their product does too.
+  var product = Nat.from_u64(1)
+  for top in tops {
+    if top.is_zero() { continue }
+    division = product.mul(top).div_rem(bottom) else panic("a denominator isn't zero")
+    product = division.remainder
+  }
+
+  shared = gcd_of(product, bottom)
+  tops.map(top => if top.is_zero() { bottom } else { gcd_of(top, shared) })
+}
+
+// Finds what cancels from a long decimal by trying just a few twos and fives. Returns none if
+// those weren't enough.
+fn decimal_factor(top: Nat, bottom: Nat, tens: Tens) -> Nat? {
   spec given = Fraction { top: top.value(), bottom: bottom.value() }
+
+  proved require bottom.value() == tens.value()
 
   claim if is_library_gcd_right() and result is some(found) { is_combination(found.value(), given) }
 
-  tens = try as_tens(bottom)
   limit = tens.rest.mul(Nat.from_u64(1_000_000_000_000))
   common = gcd_of(top, gcd_of(bottom, Nat.from_u64(10).mul(limit)))
   spare = try limit.div_rem(common)
@@ -57,10 +91,10 @@ fn decimal_factor(top: Nat, bottom: Nat) -> Nat? {
 // been multiplied by a fraction such as 1/3.
 data Tens { twos: Size, fives: Size, rest: Nat }
 
+spec fn Tens.value(self) -> Int { @rest.value() * power(5, @fives) * power(2, @twos) }
+
 fn as_tens(number: Nat) -> Tens? {
-  claim if result is some(tens) {
-    number.value() == tens.rest.value() * power(5, tens.fives) * power(2, tens.twos)
-  }
+  claim if result is some(tens) { number.value() == tens.value() }
 
   // The library's count of zeros isn't proved, so this checks it.
   twos = try Size.of(try number.trailing_zeros())

@@ -1,4 +1,5 @@
 import random
+import ./helpers { product_of, random_factors }
 
 fn times_tens(number: Nat, twos: Size, fives: Size) -> Nat {
   number.mul(Nat.from_u64(5).pow(fives)).shl(twos)
@@ -14,10 +15,25 @@ test "a long decimal cancels just what the gcd would, however much that is" (see
   expect common_factor(top, bottom) == top.gcd(bottom)
 }
 
+fn without_gcd(top: Nat, bottom: Nat) -> Nat? { decimal_factor(top, bottom, try as_tens(bottom)) }
+
 test "a decimal with little to cancel needs no long gcd" {
   top = Nat.from_u64(103).pow(3_000).mul(Nat.from_u64(60))
-  expect decimal_factor(top, times_tens(Nat.from_u64(1), 6_000, 6_000))?.to_u64() == 20
-  expect decimal_factor(top, times_tens(Nat.from_u64(21), 6_000, 0))?.to_u64() == 12
-  expect decimal_factor(top.shl(900), times_tens(Nat.from_u64(1), 0, 6_000))?.to_u64() == 5
-  expect decimal_factor(top, Nat.from_u64(7).pow(6_000)) is none
+  expect without_gcd(top, times_tens(Nat.from_u64(1), 6_000, 6_000))?.to_u64() == 20
+  expect without_gcd(top, times_tens(Nat.from_u64(21), 6_000, 0))?.to_u64() == 12
+  expect without_gcd(top.shl(900), times_tens(Nat.from_u64(1), 0, 6_000))?.to_u64() == 5
+  expect without_gcd(top, Nat.from_u64(7).pow(6_000)) is none
+}
+
+test "tops that are taken together each cancel just what the gcd would" (seed: Int) {
+  var rng = random.new(seed)
+  factors = random_factors(edit rng)
+  bottom = each(product_of(factors, 1.0, edit rng), times_tens(Nat.from_u64(3), 600, 300))
+  chance = each(0.0, 0.1, 0.9)
+  tops = List.filled_by(rng.below(6), _ => {
+    digits = Nat.from_bytes(rng.bytes(50 * rng.below(4))).mul(product_of(factors, chance, edit rng))
+    times_tens(digits, rng.below(20), rng.below(20))
+  })
+
+  expect common_factors(tops, bottom) == tops.map(top => top.gcd(bottom))
 }

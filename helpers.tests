@@ -50,13 +50,18 @@ pub fn listing(quantities: Map<Text, Quantity>) -> Text {
 
 // Returns a fraction whose denominator is some of these factors, so that two of them share many.
 pub fn made_of(factors: [Nat], chance: F64, edit rng: random.Rng) -> Quantity {
-  var bottom = Nat.from_u64(1)
+  top = Nat.from_bytes(rng.bytes(rng.below(200)))
+  Quantity.from_big(top, product_of(factors, chance, edit rng)) else panic("no factor is zero")
+}
+
+// Takes each factor with this chance.
+pub fn product_of(factors: [Nat], chance: F64, edit rng: random.Rng) -> Nat {
+  var product = Nat.from_u64(1)
   for factor in factors {
-    if rng.chance(chance) { bottom = bottom.mul(factor) }
+    if rng.chance(chance) { product = product.mul(factor) }
   }
 
-  Quantity.from_big(Nat.from_bytes(rng.bytes(rng.below(200))), bottom)
-    else panic("no factor is zero")
+  product
 }
 
 pub fn random_factors(edit rng: random.Rng) -> List<Nat> {

@@ -2,7 +2,7 @@
 // slowest part of adding them, and this way it's done once for all of them.
 
 import big { Integer, Nat }
-import ./factors { common_factor, gcd_of, overlap }
+import ./factors { common_factor, common_factors, gcd_of, is_alike, overlap }
 import ./fraction { Fraction }
 import ./lowest_terms {
   by_weights, combines_through, is_combination, is_library_gcd_right, is_lowest, lowest_has_one,
@@ -52,15 +52,40 @@ pub fn RunningTotal.has_put_off(self, bits: Int) -> Bool { @bound.bit_length() >
 pub fn RunningTotal.reduced(self) -> Quantity {
   claim result.value().equals(@magnitude())
 
-  @reduced_within(@bound)
+  @reduced_given(@bound, common_factor(@top.magnitude, @bound))
 }
 
-fn RunningTotal.reduced_within(self, bound: Nat) -> Quantity {
-  proved require if is_library_gcd_right() { is_combination(bound.value(), @value()) }
+// Reduces several totals. Those that have much the same long denominator share one gcd.
+pub fn reduce_together(totals: [RunningTotal]) -> List<Quantity> {
+  claim result.size == totals.size
+  claim every i, total in totals { result[i].value().equals(total.magnitude()) }
+
+  longest = totals.max_by(total => total.bottom.bit_length()) else return []
+  joins = totals.map(total => total.gains_by_sharing(longest.bottom))
+
+  // Sharing a gcd takes about a third as long as having one, for each total.
+  if joins.count(each => each) < 3 { return totals.map(total => total.reduced()) }
+  tops =
+    List.filled_by(totals.size, i => if joins[i] { totals[i].top.magnitude } else { Nat.zero() })
+  factors = common_factors(tops, longest.bottom)
+  List.filled_by(totals.size, i => {
+    if joins[i] { totals[i].reduced_given(longest.bottom, factors[i]) } else { totals[i].reduced() }
+  })
+}
+
+fn RunningTotal.gains_by_sharing(self, bottom: Nat) -> Bool {
+  is_alike(@bound, bottom) and bottom.div_rem(@bottom) is some(split) and split.remainder.is_zero()
+}
+
+// Reduces it, given a bound and what that shares with the top.
+fn RunningTotal.reduced_given(self, bound: Nat, in_top: Nat) -> Quantity {
+  proved require if is_library_gcd_right() {
+    is_combination(bound.value(), @value())
+      and is_combination(in_top.value(), Fraction { top: @magnitude().top, bottom: bound.value() })
+  }
 
   claim result.value().equals(@magnitude())
 
-  in_top = common_factor(@top.magnitude, bound)
   common = gcd_of(@bottom, in_top)
   proof if is_library_gcd_right() {
     given = @magnitude()

@@ -17,3 +17,16 @@ test "a running total comes to what plain addition does" (seed: Int) {
   running.add(whole.checked_sub(plain) else panic("it was rounded up"))
   expect running.reduced() == whole
 }
+
+test "totals that are reduced together come to what they do alone" (seed: Int) {
+  var rng = random.new(seed), running = RunningTotal(Quantity(0)), totals = List<RunningTotal>()
+  factors = random_factors(edit rng)
+  chance = each(0.5, 1.0)
+  for _ in 0..rng.below(12) {
+    if rng.chance(0.1) { running = RunningTotal(Quantity(0)) }
+    running.add(made_of(factors, chance, edit rng))
+    totals.push(running)
+  }
+
+  expect reduce_together(totals) == totals.map(total => total.reduced())
+}
