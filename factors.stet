@@ -11,9 +11,10 @@ import ./lowest_terms {
 // The library's gcd is quick enough for a number of fewer bits than this.
 pub const long_bits = 512
 
-// Whether a number is long, and this multiple of it isn't much longer.
-pub fn is_alike(number: Nat, multiple: Nat) -> Bool {
-  number.bit_length() >= long_bits and 2 * multiple.bit_length() <= 3 * number.bit_length()
+// Whether both numbers are long, and neither is much longer than the other.
+pub fn is_alike(a: Nat, b: Nat) -> Bool {
+  shorter = min(a.bit_length(), b.bit_length())
+  shorter >= long_bits and 2 * max(a.bit_length(), b.bit_length()) <= 3 * shorter
 }
 
 // Returns all that cancels from a fraction.

@@ -137,10 +137,7 @@ pub fn Quantity.round_up(self, step: Quantity) -> Quantity {
 
   claim result.value().is_rounded_up(@value(), step.value())
 
-  count = ceil_div(@numerator.mul(step.denominator), @denominator.mul(step.numerator))
-  rounded = reduced(count.mul(step.numerator), step.denominator)
-  proof fraction.rounds_up(rounded.value(), Whole { number: count.value() }, @value(), step.value())
-  rounded
+  rounded_up(@numerator, @denominator, step)
 }
 
 // Like `round_up`, but returns none if the step is zero.
@@ -149,6 +146,20 @@ pub fn Quantity.checked_round_up(self, step: Quantity) -> Quantity? {
   claim (result is none) == (step.value().top == 0)
 
   if step.is_zero() { none } else { @round_up(step) }
+}
+
+// Rounds up a fraction that needn't be in lowest terms.
+pub fn rounded_up(numerator: Nat, denominator: Nat, step: Quantity) -> Quantity {
+  spec exact = Fraction { top: numerator.value(), bottom: denominator.value() }
+
+  proved require exact.bottom > 0 and step.value().top > 0
+
+  claim result.value().is_rounded_up(exact, step.value())
+
+  count = ceil_div(numerator.mul(step.denominator), denominator.mul(step.numerator))
+  rounded = reduced(count.mul(step.numerator), step.denominator)
+  proof fraction.rounds_up(rounded.value(), Whole { number: count.value() }, exact, step.value())
+  rounded
 }
 
 fn ceil_div(number: Nat, divisor: Nat) -> Nat {

@@ -2,6 +2,7 @@
 
 part proofs/row_totals
 
+import ./carrying { Need, Outcome, carry }
 import ./days { ByDay }
 import ./fraction {
   Fraction, Whole, same_balance, same_order, same_sign, same_sum, total, total_has_term, whole,
@@ -52,71 +53,52 @@ pub fn Flows.rows(self) -> List<Row<Part>> {
   claim is_carried_forward(result, @stock.value(), @batch)
   claim is_just_in_time(result, @stock.value(), @batch)
 
-  var rows = List<Row<Part>>()
-  days = @days()
-  for at, day in days {
-    // A new row goes after all of the others, and no busy day has been passed over.
-    invariant every row in rows { at > 0 and row.day <= days[at - 1] }
-    invariant every done in days[..at] {
-      if @is_busy_on(done) { has_day(rows, done) }
-    }
-
-    row = @row_on(day, if rows.last() is some(last) { last.left_over } else { @stock })
-    proof busy_day_has_busy_row(self, row)
-    if not row.gross.is_zero() or not row.delivered.is_zero() { rows.push(row) }
-  }
-
+  days = @busy_days()
+  needs = days.map(day => @need_on(day))
+  outcomes = carry(needs, @stock, @batch)
+  rows = List.filled_by(days.size, at => @row_on(days[at], needs[at], outcomes[at]))
   proof carrying_is_just_in_time(rows, @stock.value(), @batch)
   rows
 }
 
-fn Flows.days(self) -> List<Int> {
+fn Flows.busy_days(self) -> List<Int> {
   claim every j in 0..result.size {
     every i in 0..j { result[i] < result[j] }
   }
 
-  claim every day: Int {
-    if @requested.has(day) or @contributions.has(day) or @deliveries.has(day) { result.has(day) }
-  }
+  claim every day: Int { result.has(day) == @is_busy_on(day) }
 
   var days = @requested.keys() + @contributions.keys() + @deliveries.keys()
   days.sort()
   days.dedup()
-  days
+  days.filter(day => @has_any_on(day))
 }
 
-fn Flows.row_on(self, day: Int, carried: Quantity) -> Row<Part> {
-  claim result.day == day and identical(result.contributions, @contributions_on(day))
-  claim has_totals(result, @requested, @deliveries) and is_met(result, carried.value(), @batch)
+fn Flows.has_any_on(self, day: Int) -> Bool {
+  claim result == @is_busy_on(day)
 
-  requested = @requested.get(day) else Quantity(0)
-  contributions = @contributions.get(day) else Map<Part, Quantity>()
-  needed = sum(contributions.values())
-  gross = requested.add(needed)
-  delivered = @deliveries.get(day) else Quantity(0)
-  on_hand = carried.add(delivered)
-  supply = supply_for(gross, on_hand, @batch)
-  proof {
-    terms = contributions.values().map(term => term.value())
-    same_sum(gross.value(), requested.value(), requested.value(), needed.value(), total(terms))
-    supply_is_least(supply, gross.value(), on_hand.value(), @batch)
-    same_balance(
-      supply.left_over.value(),
-      on_hand.value(),
-      carried.value().plus(delivered.value()),
-      supply.planned.value(),
-      gross.value(),
-    )
+  (@contributions.get(day) is some(needs) and needs.any((_, needed) => not needed.is_zero()))
+    or (@requested.get(day) is some(requested) and not requested.is_zero())
+    or (@deliveries.get(day) is some(delivered) and not delivered.is_zero())
+}
+
+fn Flows.need_on(self, day: Int) -> Need {
+  needed = if @contributions.get(day) is some(needs) { sum(needs.values()) } else { Quantity(0) }
+  Need {
+    gross: if @requested.get(day) is some(requested) { requested.add(needed) } else { needed },
+    delivered: @deliveries.get(day) else Quantity(0),
   }
+}
 
+fn Flows.row_on(self, day: Int, need: Need, outcome: Outcome) -> Row<Part> {
   Row {
     day,
-    requested,
-    contributions,
-    gross,
-    delivered,
-    ordered: supply.planned,
-    left_over: supply.left_over,
+    requested: @requested.get(day) else Quantity(0),
+    contributions: @contributions.get(day) else Map<Part, Quantity>(),
+    gross: need.gross,
+    delivered: need.delivered,
+    ordered: outcome.ordered,
+    left_over: outcome.left_over,
   }
 }
 

@@ -8,7 +8,11 @@ import ./lowest_terms {
   by_weights, combines_through, is_combination, is_library_gcd_right, is_lowest, lowest_has_one,
   sum_has_combination, either_sign,
 }
-import ./quantity { Quantity, reduced_by }
+import ./quantity { Quantity, reduced_by, rounded_up }
+
+// How many totals to reduce together. More would share the long gcd further, but would have more
+// to cancel between them, which makes each one's own gcd longer.
+pub const group_size = 64
 
 // All that could cancel from it divides `bound`. That's short unless long denominators have met and
 // had much in common, so short terms never call for a long gcd.
@@ -44,6 +48,30 @@ pub fn RunningTotal.add(edit self, term: Quantity) {
 
   if not term.is_zero() { self = @with_term(term, is_negative: false) }
 }
+
+pub fn RunningTotal.subtract(edit self, term: Quantity) {
+  claim @value().equals((old self).value().minus(term.value()))
+
+  if not term.is_zero() { self = @with_term(term, is_negative: true) }
+}
+
+pub fn RunningTotal.sign(self) -> Int {
+  claim (result < 0) == (@value().top < 0) and (result == 0) == (@value().top == 0)
+
+  @top.sign()
+}
+
+// Rounds up the total without its sign, which takes no long gcd.
+pub fn RunningTotal.round_up(self, step: Quantity) -> Quantity {
+  proved require step.value().top > 0
+
+  claim result.value().is_rounded_up(@magnitude(), step.value())
+
+  rounded_up(@top.magnitude, @bottom, step)
+}
+
+// Whether its denominator is long, and this term's is about as long.
+pub fn RunningTotal.is_like(self, term: Quantity) -> Bool { is_alike(@bottom, term.denominator) }
 
 // Whether reducing it would take a gcd of numbers that have more bits than this.
 pub fn RunningTotal.has_put_off(self, bits: Int) -> Bool { @bound.bit_length() > bits }
