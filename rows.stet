@@ -11,7 +11,7 @@ import ./netting {
   BatchSize, Supply, does_no_harm, follows_rules, has_spare, is_least, supply_for, supply_is_least,
 }
 import ./quantity { Quantity }
-import ./sums { sum }
+import ./sums { sum_each }
 import ./tally { value_or_zero }
 import ./totals { are_valid, same_value }
 
@@ -54,7 +54,8 @@ pub fn Flows.rows(self) -> List<Row<Part>> {
   claim is_just_in_time(result, @stock.value(), @batch)
 
   days = @busy_days()
-  needs = days.map(day => @need_on(day))
+  needed = sum_each(days.map(day => @terms_on(day)))
+  needs = List.filled_by(days.size, at => @need_on(days[at], needed[at]))
   outcomes = carry(needs, @stock, @batch)
   rows = List.filled_by(days.size, at => @row_on(days[at], needs[at], outcomes[at]))
   proof carrying_is_just_in_time(rows, @stock.value(), @batch)
@@ -82,8 +83,11 @@ fn Flows.has_any_on(self, day: Int) -> Bool {
     or (@deliveries.get(day) is some(delivered) and not delivered.is_zero())
 }
 
-fn Flows.need_on(self, day: Int) -> Need {
-  needed = if @contributions.get(day) is some(needs) { sum(needs.values()) } else { Quantity(0) }
+fn Flows.terms_on(self, day: Int) -> List<Quantity> {
+  if @contributions.get(day) is some(needs) { needs.values() } else { [] }
+}
+
+fn Flows.need_on(self, day: Int, needed: Quantity) -> Need {
   Need {
     gross: if @requested.get(day) is some(requested) { requested.add(needed) } else { needed },
     delivered: @deliveries.get(day) else Quantity(0),

@@ -14,6 +14,10 @@ import ./quantity { Quantity, reduced_by, rounded_up }
 // to cancel between them, which makes each one's own gcd longer.
 pub const group_size = 64
 
+// How many times longer than its terms a denominator may get while its gcd is put off. Beyond that,
+// one gcd takes longer than all of those that it saves.
+pub const most_growth = 6
+
 // All that could cancel from it divides `bound`. That's short unless long denominators have met and
 // had much in common, so short terms never call for a long gcd.
 pub type RunningTotal { top: Integer, bottom: Nat, bound: Nat } where not bottom.is_zero()
@@ -41,6 +45,16 @@ pub fn RunningTotal.new(start: Quantity) -> RunningTotal {
     bottom: start.denominator,
     bound: Nat.from_u64(1),
   }
+}
+
+// Starts from a fraction that may have anything to cancel.
+pub fn RunningTotal.over(take top: Nat, bottom: Nat) -> RunningTotal {
+  proved require bottom.value() > 0
+
+  claim result.value() == Fraction { top: (old top).value(), bottom: bottom.value() }
+
+  proof by_weights(bottom.value(), Fraction { top: top.value(), bottom: bottom.value() }, 0, 1)
+  RunningTotal { top: top.to_integer(), bottom, bound: bottom }
 }
 
 pub fn RunningTotal.add(edit self, term: Quantity) {

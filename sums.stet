@@ -1,18 +1,39 @@
 // Adds up what a part's parents need of it.
 
+import ./common_denominator { CommonDenominator }
 import ./factors { long_bits }
 import ./fraction { Fraction, same_sum, total, total_grows }
 import ./quantity { Quantity }
-import ./running_total { RunningTotal }
-
-// How many times longer than a term its total's denominator may get before it's reduced.
-const most_growth = 8
+import ./running_total { RunningTotal, group_size, most_growth, reduce_together }
 
 pub fn sum(terms: [Quantity]) -> Quantity {
   claim is_sum(result.value(), terms)
 
   if terms.count(is_long) < 2 { return added_in_turn(terms) }
   with_short_terms(running_total_of(long_terms(terms)).reduced(), terms)
+}
+
+// Returns each day's sum. Days with long terms share the work where they can.
+pub fn sum_each(days: [List<Quantity>]) -> List<Quantity> {
+  claim result.size == days.size and every at, terms in days { is_sum(result[at].value(), terms) }
+
+  var sums = List<Quantity>()
+  while sums.size < days.size {
+    sums.append(sum_together(days[sums.size..].first_items(group_size)))
+  }
+
+  sums
+}
+
+fn sum_together(days: [List<Quantity>]) -> List<Quantity> {
+  claim result.size == days.size and every at, terms in days { is_sum(result[at].value(), terms) }
+
+  if days.all(terms => terms.count(is_long) < 2) { return days.map(terms => sum(terms)) }
+  long = days.map(terms => long_terms(terms))
+  common = CommonDenominator.find(long)
+  long_sums =
+    reduce_together(long.map(terms => common?.total_of(terms) else running_total_of(terms)))
+  List.filled_by(days.size, at => with_short_terms(long_sums[at], days[at]))
 }
 
 pub spec fn is_sum(amount: Fraction, terms: [Quantity]) -> Bool {

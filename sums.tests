@@ -20,3 +20,18 @@ test "long terms that cancel each other leave no long denominator behind" {
   expect sum(terms) == Quantity(100)
   expect not running_total_of(terms).has_put_off(10 * 600)
 }
+
+test "days that are added together come to what they do alone" (seed: Int) {
+  var rng = random.new(seed)
+  factors = random_factors(edit rng)
+  usual = List.filled_by(rng.below(5), _ => made_of(factors, rng.float(), edit rng))
+  days = List.filled_by(if rng.chance(0.1) { group_size + 5 } else { rng.below(8) }, _ => {
+    usual.filter_map(term => match rng.below(20) {
+      0 => none
+      1 => made_of(factors, rng.float(), edit rng)
+      else => term.mul(Quantity(rng.below(1_000), 1 + rng.below(30)))
+    })
+  })
+
+  expect sum_each(days) == days.map(terms => added_in_turn(terms))
+}
