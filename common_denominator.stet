@@ -2,7 +2,7 @@
 // denominator. So the long gcds that find their common denominator needn't be done every day.
 
 import big { Nat }
-import ./factors { cancel, is_alike, overlap }
+import ./factors { cancel, exact_quotient, is_alike, overlap }
 import ./fraction { Fraction }
 import ./quantity { Quantity }
 import ./running_total { RunningTotal, most_growth }
@@ -55,9 +55,8 @@ pub fn CommonDenominator.total_of(self, terms: [Quantity]) -> RunningTotal? {
   for at, term in terms {
     column = @columns[at]
     if not is_alike(column.bottom, term.denominator) { return none }
-    split = try column.bottom.div_rem(term.denominator)
-    if not split.remainder.is_zero() { return none }
-    top = top.add(term.numerator.mul(split.quotient.mul(column.scale)))
+    scale = (try exact_quotient(column.bottom, term.denominator)).mul(column.scale)
+    top = top.add(term.numerator.mul(scale))
   }
 
   RunningTotal.over(top, @bottom)

@@ -70,19 +70,11 @@ fn decimal_factor(top: Nat, bottom: Nat, tens: Tens) -> Nat? {
 
   limit = tens.rest.mul(Nat.from_u64(1_000_000_000_000))
   common = gcd_of(top, gcd_of(bottom, Nat.from_u64(10).mul(limit)))
-  spare = try limit.div_rem(common)
-  if not spare.remainder.is_zero() { return none }
+  spare = try exact_quotient(limit, common)
   proof if is_library_gcd_right() {
     multiple = limit.value() * power(5, tens.fives) * power(2, tens.twos)
     by_weights(multiple, given, 0, 1_000_000_000_000)
-    tens_run_out(
-      given,
-      limit.value(),
-      tens.twos,
-      tens.fives,
-      common.value(),
-      spare.quotient.value(),
-    )
+    tens_run_out(given, limit.value(), tens.twos, tens.fives, common.value(), spare.value())
   }
 
   common
@@ -105,8 +97,20 @@ fn as_tens(number: Nat) -> Tens? {
   // Each five takes log2(5) bits, so this leaves about a word for the rest.
   fives =
     try Size.of(try max(odd.bit_length() - 60, 0).mul_div(1_000_000_000, 2_321_928_095, :down))
-  division = try odd.div_rem(Nat.from_u64(5).pow(fives))
-  if division.remainder.is_zero() { Tens { twos, fives, rest: division.quotient } } else { none }
+
+  // A word's worth of fives turns most other numbers away in one pass.
+  _ = try exact_quotient(odd, Nat.from_u64(5).pow(min(fives, 27)))
+  Tens { twos, fives, rest: try exact_quotient(odd, Nat.from_u64(5).pow(fives)) }
+}
+
+// Returns none if there'd be a remainder.
+pub fn exact_quotient(number: Nat, divisor: Nat) -> Nat? {
+  claim if result is some(quotient) {
+    quotient.value() * divisor.value() == number.value() and divisor.value() > 0
+  }
+
+  division = try number.div_rem(divisor)
+  if division.remainder.is_zero() { division.quotient } else { none }
 }
 
 // What two denominators share, and what's left of each without that.

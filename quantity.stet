@@ -94,6 +94,10 @@ pub fn Quantity.compare(self, other: Quantity) -> Int {
 pub fn Quantity.add(self, other: Quantity) -> Quantity {
   claim result.value().equals(@value().plus(other.value()))
 
+  // Most parts have no stock or request of their own, and this spares them passes over a long
+  // total.
+  if other.is_zero() { return self }
+  if @is_zero() { return other }
   both = align(self, other)
   both.quantity_of(both.left.add(both.right))
 }
@@ -103,6 +107,8 @@ pub fn Quantity.checked_sub(self, other: Quantity) -> Quantity? {
   claim if result is some(rest) { rest.value().equals(@value().minus(other.value())) }
   claim (result is none) == @value().is_below(other.value())
 
+  if other.is_zero() { return self }
+  if self == other { return Quantity(0) }
   both = align(self, other)
   both.quantity_of(try both.left.checked_sub(both.right))
 }

@@ -2,7 +2,7 @@
 // slowest part of adding them, and this way it's done once for all of them.
 
 import big { Integer, Nat }
-import ./factors { common_factor, common_factors, gcd_of, is_alike, overlap }
+import ./factors { common_factor, common_factors, exact_quotient, gcd_of, is_alike, overlap }
 import ./fraction { Fraction }
 import ./lowest_terms {
   by_weights, combines_through, is_combination, is_library_gcd_right, is_lowest, lowest_has_one,
@@ -116,7 +116,7 @@ pub fn reduce_together(totals: [RunningTotal]) -> List<Quantity> {
 }
 
 fn RunningTotal.gains_by_sharing(self, bottom: Nat) -> Bool {
-  is_alike(@bound, bottom) and bottom.div_rem(@bottom) is some(split) and split.remainder.is_zero()
+  is_alike(@bound, bottom) and exact_quotient(bottom, @bottom) is not none
 }
 
 // Reduces it, given a bound and what that shares with the top.
