@@ -33,7 +33,7 @@ pub fn carry(needs: [Need], stock: Quantity, batch: BatchSize?) -> List<Outcome>
 fn carry_together(needs: [Need], carried: Quantity, batch: BatchSize?) -> List<Outcome> {
   var held = RunningTotal(carried), orders = List<Quantity>(), left = List<RunningTotal>()
   for at, need in needs.first_items(group_size) {
-    if at > 0 and not held.is_like(need.gross) { break }
+    if at > 0 and (not held.is_like(need.gross) or held.has_canceled_out()) { break }
     orders.push(meet(need, edit held, batch))
     left.push(held)
   }

@@ -5,7 +5,7 @@ import big { Nat }
 import ./factors { cancel, exact_quotient, is_alike, overlap }
 import ./fraction { Fraction }
 import ./quantity { Quantity }
-import ./running_total { RunningTotal, most_growth }
+import ./running_total { RunningTotal, fewest_to_share, most_growth }
 
 // It has a column for each of a day's terms, in their order.
 pub type CommonDenominator { bottom: Nat, columns: List<Column> }
@@ -17,14 +17,13 @@ pub type CommonDenominator { bottom: Nat, columns: List<Column> }
 // A multiple of one term's denominator on every day, and what scales that up to the common one.
 data Column { bottom: Nat, scale: Nat }
 
-// With fewer days than this, it's as quick to add up each one by itself.
-const fewest_days = 3
-
 // Finds one for the days that are like the fullest. Returns none if it wouldn't save time.
 pub fn CommonDenominator.find(days: [List<Quantity>]) -> CommonDenominator? {
   fullest = try days.max_by(terms => terms.sum(term => term.denominator.bit_length()))
   var bottoms = fullest.map(term => term.denominator)
-  if bottoms.size < 2 or days.count(terms => is_like(terms, bottoms)) < fewest_days { return none }
+  if bottoms.size < 2 or days.count(terms => is_like(terms, bottoms)) < fewest_to_share {
+    return none
+  }
 
   for terms in days {
     if not is_like(terms, bottoms) { continue }

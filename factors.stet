@@ -136,7 +136,12 @@ pub fn overlap(left: Nat, right: Nat) -> Overlap {
   shared = gcd_of(right, division.remainder)
   only_right = cancel(right, shared)
   rest = cancel(division.remainder, shared)
-  only_left = division.quotient.mul(only_right).add(rest)
+  only_left = if shared.bit_length() < long_bits {
+    cancel(left, shared)
+  } else {
+    division.quotient.mul(only_right).add(rest)
+  }
+
   proof if is_library_gcd_right() {
     step = Fraction { top: only_right.value(), bottom: rest.value() }
     only = Fraction { top: only_left.value(), bottom: only_right.value() }

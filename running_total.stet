@@ -2,7 +2,9 @@
 // slowest part of adding them, and this way it's done once for all of them.
 
 import big { Integer, Nat }
-import ./factors { common_factor, common_factors, exact_quotient, gcd_of, is_alike, overlap }
+import ./factors {
+  common_factor, common_factors, exact_quotient, gcd_of, is_alike, long_bits, overlap,
+}
 import ./fraction { Fraction }
 import ./lowest_terms {
   by_weights, combines_through, is_combination, is_library_gcd_right, is_lowest, lowest_has_one,
@@ -13,6 +15,9 @@ import ./quantity { Quantity, reduced_by, rounded_up }
 // How many totals to reduce together. More would share the long gcd further, but would have more
 // to cancel between them, which makes each one's own gcd longer.
 pub const group_size = 64
+
+// With fewer days than this, sharing a gcd among them saves no time.
+pub const fewest_to_share = 3
 
 // How many times longer than its terms a denominator may get while its gcd is put off. Beyond that,
 // one gcd takes longer than all of those that it saves.
@@ -90,6 +95,20 @@ pub fn RunningTotal.is_like(self, term: Quantity) -> Bool { is_alike(@bottom, te
 // Whether reducing it would take a gcd of numbers that have more bits than this.
 pub fn RunningTotal.has_put_off(self, bits: Int) -> Bool { @bound.bit_length() > bits }
 
+// Whether long terms have come to a simple fraction, as 1/N and (N - 1)/N do. A few steps of
+// Euclid's algorithm show that, and it's then quicker to reduce it than to go on.
+pub fn RunningTotal.has_canceled_out(self) -> Bool {
+  if @bound.bit_length() < long_bits { return false }
+
+  var a = @top.magnitude, b = @bottom
+  for _ in 0..8 {
+    division = a.div_rem(b) else return true
+    (a, b) = (b, division.remainder)
+  }
+
+  b.is_zero()
+}
+
 // Returns the total in lowest terms, without its sign.
 pub fn RunningTotal.reduced(self) -> Quantity {
   claim result.value().equals(@magnitude())
@@ -102,11 +121,10 @@ pub fn reduce_together(totals: [RunningTotal]) -> List<Quantity> {
   claim result.size == totals.size
   claim every i, total in totals { result[i].value().equals(total.magnitude()) }
 
-  longest = totals.max_by(total => total.bottom.bit_length()) else return []
+  if totals.size < fewest_to_share { return totals.map(total => total.reduced()) }
+  longest = totals.max_by(total => total.bottom.bit_length()) else panic("there are several")
   joins = totals.map(total => total.gains_by_sharing(longest.bottom))
-
-  // Sharing a gcd takes about a third as long as having one, for each total.
-  if joins.count(each => each) < 3 { return totals.map(total => total.reduced()) }
+  if joins.count(each => each) < fewest_to_share { return totals.map(total => total.reduced()) }
   tops =
     List.filled_by(totals.size, i => if joins[i] { totals[i].top.magnitude } else { Nat.zero() })
   factors = common_factors(tops, longest.bottom)

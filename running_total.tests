@@ -30,3 +30,14 @@ test "totals that are reduced together come to what they do alone" (seed: Int) {
 
   expect reduce_together(totals) == totals.map(total => total.reduced())
 }
+
+test "long terms are seen to have canceled out only once they have" {
+  share = Quantity.from_big(Nat.from_u64(2).pow(1_000), Nat.from_u64(3).pow(700))
+    else panic("it isn't zero")
+  var running = RunningTotal(share)
+  running.add(share)
+  expect not running.has_canceled_out()
+  running.add(Quantity(each(0, 3, 29), 12))
+  running.subtract(share.add(share))
+  expect running.has_canceled_out()
+}

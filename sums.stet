@@ -76,9 +76,8 @@ fn running_total_of(terms: [Quantity]) -> RunningTotal {
     invariant is_sum(so_far.value(), terms[..at]) and so_far.value().top >= 0
 
     // Terms that cancel each other would otherwise pile up a denominator that none of them needs.
-    if so_far.has_put_off(most_growth * term.denominator.bit_length()) {
-      so_far = RunningTotal(so_far.reduced())
-    }
+    is_too_long = so_far.has_put_off(most_growth * term.denominator.bit_length())
+    if is_too_long or so_far.has_canceled_out() { so_far = RunningTotal(so_far.reduced()) }
 
     spec before = so_far.value()
     so_far.add(term)

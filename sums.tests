@@ -18,7 +18,7 @@ test "long terms that cancel each other leave no long denominator behind" {
   }
 
   expect sum(terms) == Quantity(100)
-  expect not running_total_of(terms).has_put_off(10 * 600)
+  expect not running_total_of(terms).has_put_off(601)
 }
 
 test "days that are added together come to what they do alone" (seed: Int) {
@@ -34,4 +34,14 @@ test "days that are added together come to what they do alone" (seed: Int) {
   })
 
   expect sum_each(days) == days.map(terms => added_in_turn(terms))
+}
+
+test "long terms that partly cancel each other leave only a few denominators behind" {
+  factors = List.filled_by(101, i => Nat.from_u64(1).shl(600).add(Nat.from_u64(u64(2 * i + 1))))
+  terms = List.filled_by(100, i => {
+    Quantity.from_big(Nat.from_u64(2), factors[i].mul(factors[i + 1])) else panic("it isn't zero")
+  })
+
+  expect sum(terms) == added_in_turn(terms)
+  expect not running_total_of(terms).has_put_off((most_growth + 1) * 1_201)
 }
