@@ -249,13 +249,18 @@ fn reduced(take numerator: Nat, take denominator: Nat) -> Quantity {
 }
 
 // Like `reduced`, given all that cancels.
-pub fn reduced_by(numerator: Nat, denominator: Nat, common: Nat) -> Quantity {
-  spec given = Fraction { top: numerator.value(), bottom: denominator.value() }
+pub fn reduced_by(take numerator: Nat, take denominator: Nat, common: Nat) -> Quantity {
+  spec given = Fraction { top: (old numerator).value(), bottom: (old denominator).value() }
 
   proved require given.bottom > 0
   proved require if is_library_gcd_right() { is_combination(common.value(), given) }
 
   claim result.value().equals(given)
+
+  if common.to_u64() == 1 {
+    proof combination_cancels(1, given, given)
+    return Quantity { numerator, denominator }
+  }
 
   top = cancel(numerator, common)
   bottom = cancel(denominator, common)

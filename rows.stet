@@ -54,6 +54,7 @@ pub fn Flows.rows(self) -> List<Row<Part>> {
   claim is_just_in_time(result, @stock.value(), @batch)
 
   days = @busy_days()
+  if days.is_empty() { return [] }
   needed = sum_each(days.map(day => @terms_on(day)))
   needs = List.filled_by(days.size, at => @need_on(days[at], needed[at]))
   outcomes = carry(needs, @stock, @batch)

@@ -65,7 +65,8 @@ pub fn RunningTotal.over(take top: Nat, bottom: Nat) -> RunningTotal {
 pub fn RunningTotal.add(edit self, term: Quantity) {
   claim @value().equals((old self).value().plus(term.value()))
 
-  if not term.is_zero() { self = @with_term(term, is_negative: false) }
+  if term.is_zero() { return }
+  self = if @top.is_zero() { RunningTotal(term) } else { @with_term(term, is_negative: false) }
 }
 
 pub fn RunningTotal.subtract(edit self, term: Quantity) {
@@ -113,6 +114,7 @@ pub fn RunningTotal.has_canceled_out(self) -> Bool {
 pub fn RunningTotal.reduced(self) -> Quantity {
   claim result.value().equals(@magnitude())
 
+  if @bound.to_u64() == 1 { return reduced_by(@top.magnitude, @bottom, @bound) }
   @reduced_given(@bound, common_factor(@top.magnitude, @bound))
 }
 
