@@ -17,10 +17,11 @@ pub type CommonDenominator { bottom: Nat, columns: List<Column> }
 // A multiple of one term's denominator on every day, and what scales that up to the common one.
 data Column { bottom: Nat, scale: Nat }
 
-// Finds one for the days that are like the fullest. Returns none if it wouldn't save time.
+// Finds one for the days that are like a typical one. Returns none if it wouldn't save time.
 pub fn CommonDenominator.find(days: [List<Quantity>]) -> CommonDenominator? {
-  fullest = try days.max_by(terms => terms.sum(term => term.denominator.bit_length()))
-  var bottoms = fullest.map(term => term.denominator)
+  lengths = days.map(terms => terms.sum(term => term.denominator.limbs.size))
+  typical = try lengths.find(try lengths.sorted().get(days.size / 2))
+  var bottoms = days[typical].map(term => term.denominator)
   if bottoms.size < 2 or days.count(terms => is_like(terms, bottoms)) < fewest_to_share {
     return none
   }

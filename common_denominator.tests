@@ -11,7 +11,7 @@ fn days_like(terms: [Quantity]) -> List<List<Quantity>> {
 
 test "days that are alike are added over one denominator, and an odd day is left out" {
   alike = days_like([over([3, 5]), over([5, 7])])
-  odd: List<Quantity> = [over([7]), over([7])]
+  odd = List.filled(each(2, 5), over([7]))
   common = CommonDenominator.find(alike + [odd]) else panic("most of the days are alike")
   for terms in alike {
     expect common.total_of(terms)?.reduced() == terms[0].add(terms[1])
