@@ -6,6 +6,7 @@ import ./factors { cancel, exact_quotient, is_alike, overlap }
 import ./fraction { Fraction }
 import ./quantity { Quantity }
 import ./running_total { RunningTotal, fewest_to_share, most_growth }
+import ./tally { is_sum, sum_grows }
 
 // It has a column for each of a day's terms, in their order.
 pub type CommonDenominator { bottom: Nat, columns: List<Column> }
@@ -19,8 +20,8 @@ data Column { bottom: Nat, scale: Nat }
 
 // Finds one for the days that are like a typical one. Returns none if it wouldn't save time.
 pub fn CommonDenominator.find(days: [List<Quantity>]) -> CommonDenominator? {
-  lengths = days.map(terms => terms.sum(term => term.denominator.limbs.size))
-  typical = try lengths.find(try lengths.sorted().get(days.size / 2))
+  shapes = days.map(terms => (terms.size, terms.first()?.denominator.bit_length() else 0))
+  typical = try shapes.find(try shapes.sorted().get(days.size / 2))
   var bottoms = days[typical].map(term => term.denominator)
   if bottoms.size < 2 or days.count(terms => is_like(terms, bottoms)) < fewest_to_share {
     return none
@@ -37,6 +38,8 @@ pub fn CommonDenominator.find(days: [List<Quantity>]) -> CommonDenominator? {
   longest = try bottoms.map(each => each.bit_length()).max()
   var bottom = Nat.from_u64(1)
   for each in bottoms {
+    invariant bottom.value() > 0
+
     bottom = common_multiple(bottom, each)
     if bottom.bit_length() > most_growth * longest { return none }
   }
@@ -49,17 +52,28 @@ pub fn CommonDenominator.find(days: [List<Quantity>]) -> CommonDenominator? {
 
 // Returns none if these terms don't fit its columns.
 pub fn CommonDenominator.total_of(self, terms: [Quantity]) -> RunningTotal? {
+  claim if result is some(found) { is_sum(found.value(), terms) and found.value().top >= 0 }
+
   if terms.size != @columns.size { return none }
 
   var top = Nat.zero()
   for at, term in terms {
+    invariant is_sum(@fraction_of(top), terms[..at])
+
     column = @columns[at]
     if not is_alike(column.bottom, term.denominator) { return none }
     scale = (try exact_quotient(column.bottom, term.denominator)).mul(column.scale)
+    prove term.value().bottom * scale.value() == @bottom.value()
+    spec before = @fraction_of(top)
     top = top.add(term.numerator.mul(scale))
+    proof sum_grows(terms[..at + 1], before, @fraction_of(top))
   }
 
   RunningTotal.over(top, @bottom)
+}
+
+spec fn CommonDenominator.fraction_of(self, top: Nat) -> Fraction {
+  Fraction { top: top.value(), bottom: @bottom.value() }
 }
 
 fn is_like(terms: [Quantity], bottoms: [Nat]) -> Bool {

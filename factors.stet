@@ -4,8 +4,8 @@
 import big { Nat, power }
 import ./fraction { Fraction }
 import ./lowest_terms {
-  by_weights, combination_cancels, combines_through, gcd, gcd_is_combination, is_combination,
-  is_library_gcd_right, lowest_has_one, tens_run_out,
+  by_weights, combination_cancels, combine, combines_through, gcd, gcd_is_combination,
+  is_combination, is_library_gcd_right, lowest_has_one, tens_run_out,
 }
 
 // The library's gcd is quick enough for a number of fewer bits than this.
@@ -19,9 +19,7 @@ pub fn is_alike(a: Nat, b: Nat) -> Bool {
 
 // Returns all that cancels from a fraction.
 pub fn common_factor(top: Nat, bottom: Nat) -> Nat {
-  claim if is_library_gcd_right() {
-    is_combination(result.value(), Fraction { top: top.value(), bottom: bottom.value() })
-  }
+  claim if is_library_gcd_right() { is_combination(result.value(), over(top, bottom)) }
 
   // Recognizing a decimal takes a long product, which is slower than a gcd with a far shorter top.
   if long_bits <= bottom.bit_length() <= 8 * top.bit_length() {
@@ -38,31 +36,95 @@ pub fn common_factor(top: Nat, bottom: Nat) -> Nat {
 pub fn common_factors(tops: [Nat], bottom: Nat) -> List<Nat> {
   claim result.size == tops.size
   claim every i, top in tops {
-    if is_library_gcd_right() {
-      is_combination(result[i].value(), Fraction { top: top.value(), bottom: bottom.value() })
-    }
+    if is_library_gcd_right() { is_combination(result[i].value(), over(top, bottom)) }
   }
 
   if as_tens(bottom) is some(tens) {
     return tops.map(top => decimal_factor(top, bottom, tens) else gcd_of(top, bottom))
   }
 
+  shared = shared_with_any(tops, bottom)
+  tops.map(top => factor_within(top, bottom, shared))
+}
+
+// Returns a multiple of what each top shares with the bottom, leaving out any that are zero.
+fn shared_with_any(tops: [Nat], bottom: Nat) -> Nat {
+  claim every top in tops {
+    if is_library_gcd_right() and top.value() > 0 {
+      is_combination(result.value(), over(top, bottom))
+    }
+  }
+
   // Whatever one of them shares with the bottom, their product does too.
   var product = Nat.from_u64(1)
-  for top in tops {
+  for at, top in tops {
+    invariant every each in tops[..at] {
+      if each.value() > 0 { is_combination(product.value(), over(each, bottom)) }
+    }
+
     if top.is_zero() { continue }
     division = product.mul(top).div_rem(bottom) else panic("a denominator isn't zero")
+    spec rest = division.remainder.value()
+    spec times = division.quotient.value()
+    prove rest == product.value() * top.value() - bottom.value() * times
+    proof by_weights(rest, over(top, bottom), product.value(), -times)
+    prove every each in tops[..at] {
+      if each.value() > 0 { is_combination(rest, over(each, bottom)) }
+    } by {
+      if each.value() > 0 {
+        by_weights(bottom.value(), over(each, bottom), 0, 1)
+        combine(rest, over(each, bottom), product.value(), top.value(), bottom.value(), -times)
+      }
+    }
+
     product = division.remainder
   }
 
   shared = gcd_of(product, bottom)
-  tops.map(top => if top.is_zero() { bottom } else { gcd_of(top, shared) })
+  prove every top in tops {
+    if is_library_gcd_right() and top.value() > 0 {
+      is_combination(shared.value(), over(top, bottom))
+    }
+  } by {
+    if is_library_gcd_right() and top.value() > 0 {
+      by_weights(bottom.value(), over(top, bottom), 0, 1)
+      combines_through(shared.value(), product.value(), bottom.value(), over(top, bottom))
+    }
+  }
+
+  shared
+}
+
+// Returns what the top shares with the bottom, given a multiple of that.
+fn factor_within(top: Nat, bottom: Nat, multiple: Nat) -> Nat {
+  spec given = over(top, bottom)
+  spec is_known =
+    is_library_gcd_right() and (top.value() == 0 or is_combination(multiple.value(), given))
+
+  claim if is_known { is_combination(result.value(), given) }
+
+  proof {
+    by_weights(given.top, given, 1, 0)
+    by_weights(given.bottom, given, 0, 1)
+  }
+
+  if top.is_zero() { return bottom }
+  common = gcd_of(top, multiple)
+  proof if is_known {
+    combines_through(common.value(), given.top, multiple.value(), given)
+  }
+
+  common
+}
+
+pub spec fn over(top: Nat, bottom: Nat) -> Fraction {
+  Fraction { top: top.value(), bottom: bottom.value() }
 }
 
 // Finds what cancels from a long decimal by trying just a few twos and fives. Returns none if
 // those weren't enough.
 fn decimal_factor(top: Nat, bottom: Nat, tens: Tens) -> Nat? {
-  spec given = Fraction { top: top.value(), bottom: bottom.value() }
+  spec given = over(top, bottom)
 
   proved require bottom.value() == tens.value()
 

@@ -1,6 +1,6 @@
 // How one part's gross demand is met: first from stock, and then in whole batches.
 
-import ./fraction { Fraction, same_order }
+import ./fraction { Fraction, same_balance, same_order, whole }
 import ./quantity { Quantity }
 
 pub type BatchSize = Quantity where not it.is_zero()
@@ -34,6 +34,13 @@ pub fn supply_for(gross: Quantity, on_hand: Quantity, batch: BatchSize?) -> Supp
   }
 
   left_over = available.checked_sub(gross) else never
+  proof same_balance(
+    left_over.value(),
+    available.value(),
+    on_hand.value().plus(planned.value()),
+    whole(0),
+    gross.value(),
+  )
   Supply { from_stock, net, planned, left_over }
 }
 
@@ -90,7 +97,7 @@ pub spec fn has_spare(left_over: Fraction, batch: BatchSize?) -> Bool {
   if batch is some(size) { not left_over.is_below(size.value()) } else { left_over.top > 0 }
 }
 
-proof fn same_spare(a: Fraction, like_a: Fraction, batch: BatchSize?) {
+pub proof fn same_spare(a: Fraction, like_a: Fraction, batch: BatchSize?) {
   require a.bottom > 0, like_a.bottom > 0, a.equals(like_a)
 
   claim has_spare(a, batch) == has_spare(like_a, batch) and (a.top >= 0) == (like_a.top >= 0)

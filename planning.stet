@@ -120,6 +120,7 @@ fn settle<Part: Key + Copy + Owned>(
   }
 
   on_hand = request.stock.get(part) else Quantity(0)
+  prove on_hand.value() == value_or_zero(request.stock.get(part))
   supply = supply_for(gross, on_hand, request.batch_sizes.get(part))
   Line { requested, contributions, gross, supply }
 }

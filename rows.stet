@@ -2,7 +2,7 @@
 
 part proofs/row_totals
 
-import ./carrying { Need, Outcome, carry }
+import ./carrying { Need, Outcome, carry, is_covered }
 import ./days { ByDay }
 import ./fraction {
   Fraction, Whole, same_balance, same_order, same_sign, same_sum, total, total_has_term, whole,
@@ -12,7 +12,7 @@ import ./netting {
 }
 import ./quantity { Quantity }
 import ./sums { sum_each }
-import ./tally { value_or_zero }
+import ./tally { is_sum, value_or_zero }
 import ./totals { are_valid, same_value }
 
 // One part's demand on one day, where it comes from, and how it's met.
@@ -59,6 +59,11 @@ pub fn Flows.rows(self) -> List<Row<Part>> {
   needs = List.filled_by(days.size, at => @need_on(days[at], needed[at]))
   outcomes = carry(needs, @stock, @batch)
   rows = List.filled_by(days.size, at => @row_on(days[at], needs[at], outcomes[at]))
+  prove every row in rows { is_busy(row) } by { busy_day_has_busy_row(self, row) }
+  prove every i, row in rows {
+    is_met(row, if i == 0 { @stock.value() } else { rows[i - 1].left_over.value() }, @batch)
+  }
+
   proof carrying_is_just_in_time(rows, @stock.value(), @batch)
   rows
 }
@@ -70,10 +75,31 @@ fn Flows.busy_days(self) -> List<Int> {
 
   claim every day: Int { result.has(day) == @is_busy_on(day) }
 
+  prove every day: Int {
+    if not @contributions.has(day) { @contributions_on(day).is_empty() }
+  }
+
+  days = @days()
+  prove every day: Int {
+    if @is_busy_on(day) { days.has(day) }
+  }
+
+  days.filter(day => @has_any_on(day))
+}
+
+fn Flows.days(self) -> List<Int> {
+  claim every j in 0..result.size {
+    every i in 0..j { result[i] < result[j] }
+  }
+
+  claim every day: Int {
+    if @requested.has(day) or @contributions.has(day) or @deliveries.has(day) { result.has(day) }
+  }
+
   var days = @requested.keys() + @contributions.keys() + @deliveries.keys()
   days.sort()
   days.dedup()
-  days.filter(day => @has_any_on(day))
+  days
 }
 
 fn Flows.has_any_on(self, day: Int) -> Bool {
@@ -85,26 +111,65 @@ fn Flows.has_any_on(self, day: Int) -> Bool {
 }
 
 fn Flows.terms_on(self, day: Int) -> List<Quantity> {
+  claim result == @contributions_on(day).values()
+
   if @contributions.get(day) is some(needs) { needs.values() } else { [] }
 }
 
 fn Flows.need_on(self, day: Int, needed: Quantity) -> Need {
-  Need {
-    gross: if @requested.get(day) is some(requested) { requested.add(needed) } else { needed },
-    delivered: @deliveries.get(day) else Quantity(0),
+  claim if is_sum(needed.value(), @contributions_on(day).values()) { @is_need_on(day, result) }
+
+  requested = @requested.get(day) else Quantity(0)
+  gross = requested.add(needed)
+  proof if is_sum(needed.value(), @contributions_on(day).values()) {
+    terms = @contributions_on(day).values().map(term => term.value())
+    same_sum(
+      gross.value(),
+      requested.value(),
+      value_or_zero(@requested.get(day)),
+      needed.value(),
+      total(terms),
+    )
   }
+
+  Need { gross, delivered: @deliveries.get(day) else Quantity(0) }
 }
 
 fn Flows.row_on(self, day: Int, need: Need, outcome: Outcome) -> Row<Part> {
+  claim result.day == day and identical(result.contributions, @contributions_on(day))
+  claim result.gross == need.gross and result.delivered == need.delivered
+  claim result.ordered == outcome.ordered and result.left_over == outcome.left_over
+  claim if @is_need_on(day, need) { has_totals(result, @requested, @deliveries) }
+
+  requested = @requested.get(day) else Quantity(0)
+  proof if @is_need_on(day, need) {
+    needed = total(@contributions_on(day).values().map(term => term.value()))
+    same_sum(
+      need.gross.value(),
+      value_or_zero(@requested.get(day)),
+      requested.value(),
+      needed,
+      needed,
+    )
+  }
+
   Row {
     day,
-    requested: @requested.get(day) else Quantity(0),
+    requested,
     contributions: @contributions.get(day) else Map<Part, Quantity>(),
     gross: need.gross,
     delivered: need.delivered,
     ordered: outcome.ordered,
     left_over: outcome.left_over,
   }
+}
+
+spec fn Flows.is_need_on(self, day: Int, need: Need) -> Bool {
+  opaque
+
+  terms = @contributions_on(day).values().map(term => term.value())
+  need.gross.value().equals(value_or_zero(@requested.get(day)).plus(total(terms)))
+    and need.delivered.value().equals(value_or_zero(@deliveries.get(day)))
 }
 
 pub spec fn Flows.contributions_on(self, day: Int) -> Map<Part, Quantity> {

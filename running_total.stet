@@ -114,7 +114,8 @@ pub fn RunningTotal.has_canceled_out(self) -> Bool {
 pub fn RunningTotal.reduced(self) -> Quantity {
   claim result.value().equals(@magnitude())
 
-  if @bound.to_u64() == 1 { return reduced_by(@top.magnitude, @bottom, @bound) }
+  proof if is_library_gcd_right() { either_sign(@bound.value(), @value(), @magnitude()) }
+  if @bound.to_u64() == 1 { return reduced_by(copy @top.magnitude, copy @bottom, @bound) }
   @reduced_given(@bound, common_factor(@top.magnitude, @bound))
 }
 
@@ -136,7 +137,12 @@ pub fn reduce_together(totals: [RunningTotal]) -> List<Quantity> {
 }
 
 fn RunningTotal.gains_by_sharing(self, bottom: Nat) -> Bool {
-  is_alike(@bound, bottom) and exact_quotient(bottom, @bottom) is not none
+  claim if result { is_combination(bottom.value(), @value()) }
+
+  if not is_alike(@bound, bottom) { return false }
+  times = exact_quotient(bottom, @bottom) else return false
+  proof by_weights(bottom.value(), @value(), 0, times.value())
+  true
 }
 
 // Reduces it, given a bound and what that shares with the top.
@@ -158,7 +164,7 @@ fn RunningTotal.reduced_given(self, bound: Nat, in_top: Nat) -> Quantity {
     combines_through(common.value(), given.bottom, in_top.value(), given)
   }
 
-  reduced_by(@top.magnitude, @bottom, common)
+  reduced_by(copy @top.magnitude, copy @bottom, common)
 }
 
 fn RunningTotal.with_term(self, term: Quantity, is_negative: Bool) -> RunningTotal {

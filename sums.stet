@@ -1,16 +1,23 @@
 // Adds up what a part's parents need of it.
 
+import big { bit_size }
 import ./common_denominator { CommonDenominator }
 import ./factors { long_bits }
-import ./fraction { Fraction, same_sum, total, total_grows }
+import ./fraction { same_sum }
 import ./quantity { Quantity }
 import ./running_total { RunningTotal, group_size, most_growth, reduce_together }
+import ./tally { is_sum, sum_after, sum_grows, sum_of }
+import ./totals { same_value }
 
 pub fn sum(terms: [Quantity]) -> Quantity {
   claim is_sum(result.value(), terms)
 
   if terms.count(is_long) < 2 { return added_in_turn(terms) }
-  with_short_terms(running_total_of(long_terms(terms)).reduced(), terms)
+  long = long_terms(terms)
+  running = running_total_of(long)
+  long_sum = running.reduced()
+  proof same_value(long_sum.value(), running.value(), sum_of(long))
+  with_short_terms(long_sum, terms)
 }
 
 // Returns each day's sum. Days with long terms share the work where they can.
@@ -19,6 +26,9 @@ pub fn sum_each(days: [List<Quantity>]) -> List<Quantity> {
 
   var sums = List<Quantity>()
   while sums.size < days.size {
+    invariant sums.size <= days.size and every at, each in sums { is_sum(each.value(), days[at]) }
+    decreases days.size - sums.size
+
     sums.append(sum_together(days[sums.size..].first_items(group_size)))
   }
 
@@ -31,21 +41,43 @@ fn sum_together(days: [List<Quantity>]) -> List<Quantity> {
   if days.all(terms => terms.count(is_long) < 2) { return days.map(terms => sum(terms)) }
   long = days.map(terms => long_terms(terms))
   common = CommonDenominator.find(long)
-  long_sums =
-    reduce_together(long.map(terms => common?.total_of(terms) else running_total_of(terms)))
+  running = long.map(terms => common?.total_of(terms) else running_total_of(terms))
+  long_sums = reduce_together(running)
+  prove every at, each in long_sums { is_sum(each.value(), long[at]) } by {
+    same_value(each.value(), running[at].value(), sum_of(long[at]))
+  }
+
   List.filled_by(days.size, at => with_short_terms(long_sums[at], days[at]))
 }
 
-pub spec fn is_sum(amount: Fraction, terms: [Quantity]) -> Bool {
-  amount.equals(total(terms.map(term => term.value())))
+fn is_long(term: Quantity) -> Bool {
+  claim result == has_long_bottom(term)
+
+  term.denominator.bit_length() >= long_bits
 }
 
-fn is_long(term: Quantity) -> Bool { term.denominator.bit_length() >= long_bits }
+fn long_terms(terms: [Quantity]) -> List<Quantity> {
+  claim result == terms.filter(term => has_long_bottom(term))
 
-fn long_terms(terms: [Quantity]) -> List<Quantity> { terms.filter(term => is_long(term)) }
+  terms.filter(term => is_long(term))
+}
 
 fn with_short_terms(long_sum: Quantity, terms: [Quantity]) -> Quantity {
-  long_sum.add(added_in_turn(terms.filter(term => not is_long(term))))
+  spec long = terms.filter(term => has_long_bottom(term))
+
+  claim if is_sum(long_sum.value(), long) { is_sum(result.value(), terms) }
+
+  short = terms.filter(term => not is_long(term))
+  short_sum = added_in_turn(short)
+  both = long_sum.add(short_sum)
+  proof if is_sum(long_sum.value(), long) {
+    prove short == terms.filter(term => not has_long_bottom(term))
+    total_splits(terms)
+    same_sum(both.value(), long_sum.value(), sum_of(long), short_sum.value(), sum_of(short))
+    same_value(both.value(), sum_of(long).plus(sum_of(short)), sum_of(terms))
+  }
+
+  both
 }
 
 fn added_in_turn(terms: [Quantity]) -> Quantity {
@@ -56,12 +88,7 @@ fn added_in_turn(terms: [Quantity]) -> Quantity {
     invariant is_sum(so_far.value(), terms[..at])
 
     next = so_far.add(term)
-    proof total_grows(
-      terms[..at].map(each => each.value()),
-      so_far.value(),
-      term.value(),
-      next.value(),
-    )
+    proof sum_grows(terms[..at + 1], so_far.value(), next.value())
     so_far = next
   }
 
@@ -75,14 +102,46 @@ fn running_total_of(terms: [Quantity]) -> RunningTotal {
   for at, term in terms {
     invariant is_sum(so_far.value(), terms[..at]) and so_far.value().top >= 0
 
+    spec unreduced = so_far.value()
+
     // Terms that cancel each other would otherwise pile up a denominator that none of them needs.
     is_too_long = so_far.has_put_off(most_growth * term.denominator.bit_length())
     if is_too_long or so_far.has_canceled_out() { so_far = RunningTotal(so_far.reduced()) }
 
+    proof same_value(so_far.value(), unreduced, sum_of(terms[..at]))
     spec before = so_far.value()
     so_far.add(term)
-    proof total_grows(terms[..at].map(each => each.value()), before, term.value(), so_far.value())
+    proof sum_grows(terms[..at + 1], before, so_far.value())
   }
 
   so_far
+}
+
+// The rest is the proof that long and short terms can be added up apart.
+
+spec fn has_long_bottom(term: Quantity) -> Bool { bit_size(term.denominator.value()) >= long_bits }
+
+proof fn total_splits(terms: [Quantity]) {
+  spec long = terms.filter(term => has_long_bottom(term))
+  spec short = terms.filter(term => not has_long_bottom(term))
+
+  decreases terms.size
+
+  claim sum_of(terms) == sum_of(long).plus(sum_of(short))
+
+  if terms.last() is some(last) {
+    front = terms[..terms.size - 1]
+    total_splits(front)
+    front_long = front.filter(term => has_long_bottom(term))
+    front_short = front.filter(term => not has_long_bottom(term))
+    sum_after(front, last)
+    prove terms == front + [last]
+    if has_long_bottom(last) {
+      prove long == front_long + [last] and short == front_short
+      sum_after(front_long, last)
+    } else {
+      prove long == front_long and short == front_short + [last]
+      sum_after(front_short, last)
+    }
+  }
 }
