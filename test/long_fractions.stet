@@ -33,6 +33,12 @@ fn main() -> u8 {
   request.add_stock("flour", short)
   request.set_batch_size("flour", short)
 
+  // What's left of the long demand is carried into days whose own demand is short.
+  var dated = Request<Text>()
+  dated.add_demand("dough", long)
+  dated.set_batch_size("flour", short)
+  for day in 0..4 { dated.add_demand_on("flour", short, day) }
+
   times = [
     ("long + short", time_of(() => long.add(short))),
     ("short + long", time_of(() => short.add(long))),
@@ -45,6 +51,8 @@ fn main() -> u8 {
     ("compare", time_of(() => long.compare(short))),
     ("round_up", time_of(() => long.round_up(short))),
     ("plan", time_of(() => bill.plan(request))),
+    ("schedule", time_of(() => bill.schedule(request))),
+    ("schedule of several days", time_of(() => bill.schedule(dated))),
   ]
 
   one_pass = time_of(() => long.numerator.div_rem(Nat.from_u64(30)))

@@ -6,6 +6,7 @@ import quantities { Bill, Edge, Quantity, Request }
 import random
 
 const days = 40
+const repeats = 10
 
 // How many gcds a kind of total may cost for a plan's line and for a schedule's row, however many
 // parents the part has. A `twelfth` is a decimal times a short fraction.
@@ -15,25 +16,19 @@ table Kind | per_line: F64 | per_row: F64 {
   fraction | 2.0           | 1.0
 }
 
-// Takes the best of several runs, since the machine may be busy.
-fn seconds_for<T, E>(work: fn() -> T fails E) -> F64 {
-  var best = 1h
-  for _ in 0..5 {
-    started = Clock.monotonic()
-    _ = work()
-    best = min(best, Clock.monotonic() - started)
-  }
-
-  best.float_seconds()
+fn seconds_for<T, E>(count: Size, work: fn() -> T fails E) -> F64 {
+  started = Clock.monotonic()
+  for _ in 0..count { _ = work() }
+  (Clock.monotonic() - started).float_seconds()
 }
 
-// Returns a denominator of about 6,000 digits.
+// Returns a denominator of about 15,000 digits, so that a gcd outweighs the passes over it.
 fn denominator_of(kind: Kind, edit rng: random.Rng) -> Nat {
-  decimal = Nat.from_u64(5).pow(6_000 + rng.below(500)).shl(rng.below(6_000))
+  decimal = Nat.from_u64(5).pow(15_000 + rng.below(500)).shl(rng.below(15_000))
   match kind {
     :decimal => decimal
     :twelfth => decimal.mul(Nat.from_u64(12))
-    :fraction => Nat.from_bytes(rng.bytes(2_500))
+    :fraction => Nat.from_bytes(rng.bytes(6_250))
   }
 }
 
@@ -54,9 +49,18 @@ fn is_quick(kind: Kind, has_stock: Bool, has_batches: Bool, edit rng: random.Rng
   if has_batches { request.set_batch_size(0, Quantity(1 + rng.below(50), 10)) }
   bill = Bill.new(edges)
   top = Nat.from_bytes(rng.bytes(bytes))
-  one_gcd = seconds_for(() => top.gcd(bottom))
-  per_line = seconds_for(() => bill.plan(request)) / one_gcd
-  per_row = seconds_for(() => bill.schedule(request)) / one_gcd / F64(days)
+
+  // The machine's speed comes and goes, so the three take turns, for about as long as each other,
+  // and each keeps its best time.
+  var gcds = F64.infinity(), plans = F64.infinity(), schedule = F64.infinity()
+  for _ in 0..5 {
+    gcds = min(gcds, seconds_for(repeats, () => top.gcd(bottom)))
+    plans = min(plans, seconds_for(repeats, () => bill.plan(request)))
+    schedule = min(schedule, seconds_for(1, () => bill.schedule(request)))
+  }
+
+  per_line = plans / gcds
+  per_row = schedule / F64(days) / (gcds / F64(repeats))
   Console.print(
     "{kind}, stock {has_stock}, batches {has_batches}: {per_line.to_fixed(2)} gcds a line, {per_row.to_fixed(2)} a row"
   )
