@@ -17,19 +17,19 @@ pub fn carry(needs: [Need], stock: Quantity, batch: BatchSize?) -> List<Outcome>
   claim result.size == needs.size and are_covered(needs, result, stock.value(), batch)
 
   var outcomes = List<Outcome>()
-  while outcomes.size < needs.size {
-    invariant are_covered(needs, outcomes, stock.value(), batch)
-    decreases needs.size - outcomes.size
+  for at, need in needs {
+    invariant at <= outcomes.size and are_covered(needs, outcomes, stock.value(), batch)
 
-    rest = needs[outcomes.size..]
+    // It may have been taken together with the days before it.
+    if at < outcomes.size { continue }
     carried = if outcomes.last() is some(last) { last.left_over } else { stock }
-    if batch is none and carried.is_zero() and rest[0].delivered.is_zero() {
+    if batch is none and carried.is_zero() and need.delivered.is_zero() {
       // Most parts have nothing to net off or to round.
-      outcome = Outcome { ordered: rest[0].gross, left_over: Quantity(0) }
-      prove is_covered(rest[0], outcome.ordered, carried.value(), outcome.left_over.value(), batch)
+      outcome = Outcome { ordered: need.gross, left_over: Quantity(0) }
+      prove is_covered(need, outcome.ordered, carried.value(), outcome.left_over.value(), batch)
       outcomes.push(outcome)
     } else {
-      outcomes.append(carry_together(rest, carried, batch))
+      outcomes.append(carry_together(needs[at..], carried, batch))
     }
   }
 

@@ -7,6 +7,7 @@ part failures
 // An importer's release proves this again for its own kind of part, along with any claims that it
 // takes. So generic code checks an index itself, even where a claim shows that it's safe. It
 // would also prove any `proved require` in generic code, so a claim's `if` is quicker for them.
+// The same goes for one on a `pub` function, so those are `internal`.
 must only panic explicitly
 
 import ./bill

@@ -155,7 +155,7 @@ pub fn Quantity.checked_round_up(self, step: Quantity) -> Quantity? {
 }
 
 // Rounds up a fraction that needn't be in lowest terms.
-pub fn rounded_up(numerator: Nat, denominator: Nat, step: Quantity) -> Quantity {
+internal fn rounded_up(numerator: Nat, denominator: Nat, step: Quantity) -> Quantity {
   spec exact = Fraction { top: numerator.value(), bottom: denominator.value() }
 
   proved require exact.bottom > 0 and step.value().top > 0
@@ -249,7 +249,7 @@ fn reduced(take numerator: Nat, take denominator: Nat) -> Quantity {
 }
 
 // Like `reduced`, given all that cancels.
-pub fn reduced_by(take numerator: Nat, take denominator: Nat, common: Nat) -> Quantity {
+internal fn reduced_by(take numerator: Nat, take denominator: Nat, common: Nat) -> Quantity {
   spec given = Fraction { top: (old numerator).value(), bottom: (old denominator).value() }
 
   proved require given.bottom > 0

@@ -56,9 +56,15 @@ pub fn Flows.rows(self) -> List<Row<Part>> {
   days = @busy_days()
   if days.is_empty() { return [] }
   needed = sum_each(days.map(day => @terms_on(day)))
-  needs = List.filled_by(days.size, at => @need_on(days[at], needed[at]))
+  needs = List.filled_by(days.size, at => {
+    @need_on(days[at], needed.get(at) else panic("each day has a sum"))
+  })
+
   outcomes = carry(needs, @stock, @batch)
-  rows = List.filled_by(days.size, at => @row_on(days[at], needs[at], outcomes[at]))
+  rows = List.filled_by(days.size, at => {
+    @row_on(days[at], needs[at], outcomes.get(at) else panic("each day has an outcome"))
+  })
+
   prove every row in rows { is_busy(row) } by { busy_day_has_busy_row(self, row) }
   prove every i, row in rows {
     is_met(row, if i == 0 { @stock.value() } else { rows[i - 1].left_over.value() }, @batch)

@@ -53,7 +53,7 @@ pub fn RunningTotal.new(start: Quantity) -> RunningTotal {
 }
 
 // Starts from a fraction that may have anything to cancel.
-pub fn RunningTotal.over(take top: Nat, bottom: Nat) -> RunningTotal {
+internal fn RunningTotal.over(take top: Nat, bottom: Nat) -> RunningTotal {
   proved require bottom.value() > 0
 
   claim result.value() == Fraction { top: (old top).value(), bottom: bottom.value() }
@@ -82,7 +82,7 @@ pub fn RunningTotal.sign(self) -> Int {
 }
 
 // Rounds up the total without its sign, which takes no long gcd.
-pub fn RunningTotal.round_up(self, step: Quantity) -> Quantity {
+internal fn RunningTotal.round_up(self, step: Quantity) -> Quantity {
   proved require step.value().top > 0
 
   claim result.value().is_rounded_up(@magnitude(), step.value())

@@ -25,11 +25,11 @@ pub fn sum_each(days: [List<Quantity>]) -> List<Quantity> {
   claim result.size == days.size and every at, terms in days { is_sum(result[at].value(), terms) }
 
   var sums = List<Quantity>()
-  while sums.size < days.size {
-    invariant sums.size <= days.size and every at, each in sums { is_sum(each.value(), days[at]) }
-    decreases days.size - sums.size
+  for group in 0..days.size.ceil_div(group_size) {
+    invariant sums.size == min(group * group_size, days.size)
+    invariant every at, each in sums { is_sum(each.value(), days[at]) }
 
-    sums.append(sum_together(days[sums.size..].first_items(group_size)))
+    sums.append(sum_together(days[group * group_size..].first_items(group_size)))
   }
 
   sums
