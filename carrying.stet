@@ -1,10 +1,9 @@
 // Carries what's left of a part from each day to the next, and orders what a day lacks.
 
-import ./fraction { Fraction, Whole, same_balance, same_sign, whole }
+import ./fraction { Fraction, same_balance }
 import ./netting { BatchSize, is_least, same_spare }
 import ./quantity { Quantity }
 import ./running_total { RunningTotal, group_size, reduce_together }
-import ./totals { same_value }
 
 // What a part needs on one day, and what arrives then.
 pub data Need { gross: Quantity, delivered: Quantity }
@@ -97,15 +96,7 @@ fn top_up(edit held: RunningTotal, batch: BatchSize?) -> Quantity {
   claim held.value().equals(balance.plus(result.value())) and held.value().top >= 0
   claim is_least(result.value(), held.value(), batch)
 
-  if held.sign() >= 0 {
-    nothing = Quantity(0)
-    proof if batch is some(size) {
-      zero_is_multiple(nothing.value(), size.value(), Whole { number: 0 })
-    }
-
-    return nothing
-  }
-
+  if held.sign() >= 0 { return Quantity(0) }
   size = batch else return replace(edit held, RunningTotal(Quantity(0))).reduced()
   ordered = held.round_up(size)
   held.add(ordered)
@@ -166,7 +157,6 @@ proof fn stays_covered(
   gross = need.gross.value()
   same_spare(after, like_after, batch)
   same_balance(after, before.plus(delivered), like_before.plus(delivered), ordered.value(), gross)
-  same_value(like_after, after, like_before.plus(delivered).plus(ordered.value()).minus(gross))
 }
 
 proof fn balances(
@@ -190,14 +180,6 @@ proof fn balances(
   same_balance(after, on_hand, before.plus(delivered), ordered, gross)
 }
 
-proof fn zero_is_multiple(zero: Fraction, size: Fraction, count: Whole) {
-  require zero.top == 0, count.number == 0
-
-  claim zero.is_multiple_of(size)
-
-  prove zero.equals(whole(count.number).times(size))
-}
-
 proof fn leaves_less_than_batch(
   balance: Fraction,
   ordered: Fraction,
@@ -209,7 +191,4 @@ proof fn leaves_less_than_batch(
   require after.equals(balance.plus(ordered))
 
   claim after.top >= 0 and after.is_below(size)
-
-  fraction.same_order(after, balance.plus(ordered), size)
-  fraction.same_order(after, balance.plus(ordered), whole(0))
 }

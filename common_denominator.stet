@@ -58,12 +58,12 @@ pub fn CommonDenominator.total_of(self, terms: [Quantity]) -> RunningTotal? {
 
   var top = Nat.zero()
   for at, term in terms {
+    // Over the common denominator, `top` is the exact sum of the terms so far.
     invariant is_sum(@fraction_of(top), terms[..at])
 
     column = @columns[at]
     if not is_alike(column.bottom, term.denominator) { return none }
     scale = (try exact_quotient(column.bottom, term.denominator)).mul(column.scale)
-    prove term.value().bottom * scale.value() == @bottom.value()
     spec before = @fraction_of(top)
     top = top.add(term.numerator.mul(scale))
     proof sum_grows(terms[..at + 1], before, @fraction_of(top))

@@ -5,7 +5,7 @@ import big { Nat, power }
 import ./fraction { Fraction }
 import ./lowest_terms {
   by_weights, combination_cancels, combine, combines_through, gcd, gcd_is_combination,
-  is_combination, is_library_gcd_right, lowest_has_one, tens_run_out,
+  is_combination, is_library_gcd_right, tens_run_out,
 }
 
 // The library's gcd is quick enough for a number of fewer bits than this.
@@ -66,7 +66,6 @@ fn shared_with_any(tops: [Nat], bottom: Nat) -> Nat {
     division = product.mul(top).div_rem(bottom) else panic("a denominator isn't zero")
     spec rest = division.remainder.value()
     spec times = division.quotient.value()
-    prove rest == product.value() * top.value() - bottom.value() * times
     proof by_weights(rest, over(top, bottom), product.value(), -times)
     prove every each in tops[..at] {
       if each.value() > 0 { is_combination(rest, over(each, bottom)) }
@@ -103,11 +102,7 @@ fn factor_within(top: Nat, bottom: Nat, multiple: Nat) -> Nat {
 
   claim if is_known { is_combination(result.value(), given) }
 
-  proof {
-    by_weights(given.top, given, 1, 0)
-    by_weights(given.bottom, given, 0, 1)
-  }
-
+  proof by_weights(given.top, given, 1, 0)
   if top.is_zero() { return bottom }
   common = gcd_of(top, multiple)
   proof if is_known {
@@ -191,7 +186,6 @@ pub fn overlap(left: Nat, right: Nat) -> Overlap {
   // This is the gcd's first step, and its quotient saves dividing the longer number again.
   division = left.div_rem(right) else panic("a denominator isn't zero")
   if division.remainder.is_zero() {
-    proof by_weights(1, Fraction { top: division.quotient.value(), bottom: 1 }, 0, 1)
     return Overlap { shared: right, only_left: division.quotient, only_right: Nat.from_u64(1) }
   }
 
@@ -212,7 +206,6 @@ pub fn overlap(left: Nat, right: Nat) -> Overlap {
       Fraction { top: right.value(), bottom: division.remainder.value() },
       step,
     )
-    lowest_has_one(step)
     by_weights(step.top, only, 0, 1)
     by_weights(step.bottom, only, 1, -division.quotient.value())
     combines_through(1, step.top, step.bottom, only)
@@ -230,10 +223,7 @@ pub fn gcd_of(a: Nat, b: Nat) -> Nat {
   proof gcd_is_combination(a.value(), b.value())
 
   // The library would make a pass over the other number.
-  if a.to_u64() == 1 or b.to_u64() == 1 {
-    prove gcd(a.value(), b.value()) == 1 by { unfold gcd(a.value(), b.value()) 4 }
-    return Nat.from_u64(1)
-  }
+  if a.to_u64() == 1 or b.to_u64() == 1 { return Nat.from_u64(1) }
 
   a.gcd(b)
 }

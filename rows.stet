@@ -8,7 +8,7 @@ import ./fraction {
   Fraction, Whole, same_balance, same_order, same_sign, same_sum, total, total_has_term, whole,
 }
 import ./netting {
-  BatchSize, Supply, does_no_harm, follows_rules, has_spare, is_least, supply_for, supply_is_least,
+  BatchSize, Supply, does_no_harm, follows_rules, has_spare, is_least, supply_is_least,
 }
 import ./quantity { Quantity }
 import ./sums { sum_each }
@@ -81,16 +81,7 @@ fn Flows.busy_days(self) -> List<Int> {
 
   claim every day: Int { result.has(day) == @is_busy_on(day) }
 
-  prove every day: Int {
-    if not @contributions.has(day) { @contributions_on(day).is_empty() }
-  }
-
-  days = @days()
-  prove every day: Int {
-    if @is_busy_on(day) { days.has(day) }
-  }
-
-  days.filter(day => @has_any_on(day))
+  @days().filter(day => @has_any_on(day))
 }
 
 fn Flows.days(self) -> List<Int> {

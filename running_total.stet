@@ -7,8 +7,8 @@ import ./factors {
 }
 import ./fraction { Fraction }
 import ./lowest_terms {
-  by_weights, combines_through, is_combination, is_library_gcd_right, is_lowest, lowest_has_one,
-  sum_has_combination, either_sign,
+  by_weights, combines_through, either_sign, is_combination, is_library_gcd_right, lowest_has_one,
+  sum_has_combination,
 }
 import ./quantity { Quantity, reduced_by, rounded_up }
 
@@ -16,7 +16,7 @@ import ./quantity { Quantity, reduced_by, rounded_up }
 // to cancel between them, which makes each one's own gcd longer.
 pub const group_size = 64
 
-// With fewer days than this, sharing a gcd among them saves no time.
+// With fewer totals than this, sharing a gcd among them saves no time.
 pub const fewest_to_share = 3
 
 // How many times longer than its terms a denominator may get while its gcd is put off. Beyond that,
@@ -24,7 +24,7 @@ pub const fewest_to_share = 3
 pub const most_growth = 6
 
 // All that could cancel from it divides `bound`. That's short unless long denominators have met and
-// had much in common, so short terms never call for a long gcd.
+// had much in common, so short terms never call for a long gcd. The total may be below zero.
 pub type RunningTotal { top: Integer, bottom: Nat, bound: Nat } where not bottom.is_zero()
   claim if is_library_gcd_right() {
     is_combination(@bound.value(), Fraction { top: @top.value(), bottom: @bottom.value() })
@@ -44,7 +44,6 @@ pub spec fn RunningTotal.magnitude(self) -> Fraction {
 pub fn RunningTotal.new(start: Quantity) -> RunningTotal {
   claim result.value() == start.value()
 
-  proof lowest_has_one(start.value())
   RunningTotal {
     top: start.numerator.to_integer(),
     bottom: start.denominator,
@@ -114,7 +113,6 @@ pub fn RunningTotal.has_canceled_out(self) -> Bool {
 pub fn RunningTotal.reduced(self) -> Quantity {
   claim result.value().equals(@magnitude())
 
-  proof if is_library_gcd_right() { either_sign(@bound.value(), @value(), @magnitude()) }
   if @bound.to_u64() == 1 { return reduced_by(copy @top.magnitude, copy @bottom, @bound) }
   @reduced_given(@bound, common_factor(@top.magnitude, @bound))
 }
@@ -128,6 +126,8 @@ pub fn reduce_together(totals: [RunningTotal]) -> List<Quantity> {
   longest = totals.max_by(total => total.bottom.bit_length()) else panic("there are several")
   joins = totals.map(total => total.gains_by_sharing(longest.bottom))
   if joins.count(each => each) < fewest_to_share { return totals.map(total => total.reduced()) }
+
+  // A zero holds the place of one that doesn't join in, and costs the others nothing.
   tops =
     List.filled_by(totals.size, i => if joins[i] { totals[i].top.magnitude } else { Nat.zero() })
   factors = common_factors(tops, longest.bottom)
@@ -157,9 +157,11 @@ fn RunningTotal.reduced_given(self, bound: Nat, in_top: Nat) -> Quantity {
   common = gcd_of(@bottom, in_top)
   proof if is_library_gcd_right() {
     given = @magnitude()
-    either_sign(bound.value(), @value(), given)
     by_weights(given.top, given, 1, 0)
     by_weights(given.bottom, given, 0, 1)
+
+    // The bound is a combination of the top and the bottom, and so is each gcd that comes of it.
+    either_sign(bound.value(), @value(), given)
     combines_through(in_top.value(), given.top, bound.value(), given)
     combines_through(common.value(), given.bottom, in_top.value(), given)
   }
@@ -189,6 +191,7 @@ fn RunningTotal.with_term(self, term: Quantity, is_negative: Bool) -> RunningTot
     prove sum.top == @value().top * both.only().bottom + signed.top * both.only().top
     by_weights(sum.bottom, sum, 0, 1)
     if is_library_gcd_right() {
+      // The term has nothing to cancel, whatever its sign.
       lowest_has_one(term.value())
       either_sign(1, term.value(), signed)
       sum_has_combination(@value(), @bound.value(), signed, both.shared.value(), both.only(), sum)

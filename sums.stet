@@ -9,6 +9,8 @@ import ./running_total { RunningTotal, group_size, most_growth, reduce_together 
 import ./tally { is_sum, sum_after, sum_grows, sum_of }
 import ./totals { same_value }
 
+// Long terms are reduced just once, at the end. Short ones are added apart from them, where each is
+// quick to reduce.
 pub fn sum(terms: [Quantity]) -> Quantity {
   claim is_sum(result.value(), terms)
 
@@ -26,9 +28,6 @@ pub fn sum_each(days: [List<Quantity>]) -> List<Quantity> {
 
   var sums = List<Quantity>()
   for group in 0..days.size.ceil_div(group_size) {
-    invariant sums.size == min(group * group_size, days.size)
-    invariant every at, each in sums { is_sum(each.value(), days[at]) }
-
     sums.append(sum_together(days[group * group_size..].first_items(group_size)))
   }
 
@@ -71,10 +70,8 @@ fn with_short_terms(long_sum: Quantity, terms: [Quantity]) -> Quantity {
   short_sum = added_in_turn(short)
   both = long_sum.add(short_sum)
   proof if is_sum(long_sum.value(), long) {
-    prove short == terms.filter(term => not has_long_bottom(term))
     total_splits(terms)
     same_sum(both.value(), long_sum.value(), sum_of(long), short_sum.value(), sum_of(short))
-    same_value(both.value(), sum_of(long).plus(sum_of(short)), sum_of(terms))
   }
 
   both
@@ -85,6 +82,7 @@ fn added_in_turn(terms: [Quantity]) -> Quantity {
 
   var so_far = Quantity(0)
   for at, term in terms {
+    // The running sum is the exact total of the terms so far.
     invariant is_sum(so_far.value(), terms[..at])
 
     next = so_far.add(term)
@@ -102,13 +100,10 @@ fn running_total_of(terms: [Quantity]) -> RunningTotal {
   for at, term in terms {
     invariant is_sum(so_far.value(), terms[..at]) and so_far.value().top >= 0
 
-    spec unreduced = so_far.value()
-
     // Terms that cancel each other would otherwise pile up a denominator that none of them needs.
     is_too_long = so_far.has_put_off(most_growth * term.denominator.bit_length())
     if is_too_long or so_far.has_canceled_out() { so_far = RunningTotal(so_far.reduced()) }
 
-    proof same_value(so_far.value(), unreduced, sum_of(terms[..at]))
     spec before = so_far.value()
     so_far.add(term)
     proof sum_grows(terms[..at + 1], before, so_far.value())
@@ -135,7 +130,6 @@ proof fn total_splits(terms: [Quantity]) {
     front_long = front.filter(term => has_long_bottom(term))
     front_short = front.filter(term => not has_long_bottom(term))
     sum_after(front, last)
-    prove terms == front + [last]
     if has_long_bottom(last) {
       prove long == front_long + [last] and short == front_short
       sum_after(front_long, last)

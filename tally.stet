@@ -80,7 +80,6 @@ pub proof fn sum_grows(terms: [Quantity], before: Fraction, after: Fraction) {
   claim is_sum(after, terms)
 
   sum_after(terms[..end], terms[end])
-  prove terms == terms[..end] + [terms[end]]
   same_sum(after, before, sum_of(terms[..end]), terms[end].value(), terms[end].value())
 }
 

@@ -20,7 +20,6 @@ pub proof fn combination_cancels(common: Int, of: Fraction, left: Fraction) {
 
   if is_combination(common, of) {
     weights = weights_for(common, of)
-    prove common * (left.top * weights.first + left.bottom * weights.second) == common
     coprime_by_weights(left.top, left.bottom, weights.first, weights.second)
   }
 }
@@ -38,8 +37,6 @@ pub proof fn lowest_has_one(of: Fraction) {
   require of.bottom >= 0
 
   claim if is_lowest(of) { is_combination(1, of) }
-
-  gcd_is_combination(of.top, of.bottom)
 }
 
 pub proof fn either_sign(n: Int, of: Fraction, other: Fraction) {
@@ -48,14 +45,6 @@ pub proof fn either_sign(n: Int, of: Fraction, other: Fraction) {
     other.top == of.top or other.top == -of.top
 
   claim is_combination(n, other)
-
-  weights = weights_for(n, of)
-  by_weights(
-    n,
-    other,
-    if other.top == of.top { weights.first } else { -weights.first },
-    weights.second,
-  )
 }
 
 // A combination of two combinations is one too.
@@ -99,11 +88,12 @@ pub proof fn sum_has_combination(
   )
   by_weights(shared * p * p, sum, y.first * shared * p, y.second * shared * p - a.top * y.first)
 
-  // Those squares are coprime, as cubing `p * u + q * v == 1` shows.
   u = weights_for(1, only).first
   v = weights_for(1, only).second
   for_p = u * u * (p * u + 3 * q * v)
   for_q = v * v * (q * v + 3 * p * u)
+
+  // Those squares are coprime, as cubing `p * u + q * v == 1` shows.
   prove p * p * for_p + q * q * for_q == 1
   combine(bound * shared, sum, bound * shared * q * q, for_q, shared * p * p, bound * for_p)
 }
@@ -179,7 +169,6 @@ pub proof fn by_weights(n: Int, of: Fraction, first: Int, second: Int) {
   common = gcd(sign * of.top, of.bottom)
   left = without_gcd(sign * of.top, of.bottom)
   count = sign * left.top * first + left.bottom * second
-  prove n == common * count
   if common != 0 { divides_evenly(n, common, count) }
 }
 
