@@ -44,6 +44,8 @@ pub spec fn RunningTotal.magnitude(self) -> Fraction {
 pub fn RunningTotal.new(start: Quantity) -> RunningTotal {
   claim result.value() == start.value()
 
+  // A quantity has nothing to cancel.
+  proof lowest_has_one(start.value())
   RunningTotal {
     top: start.numerator.to_integer(),
     bottom: start.denominator,
@@ -113,6 +115,8 @@ pub fn RunningTotal.has_canceled_out(self) -> Bool {
 pub fn RunningTotal.reduced(self) -> Quantity {
   claim result.value().equals(@magnitude())
 
+  // The sign makes no difference to what cancels.
+  proof if is_library_gcd_right() { either_sign(@bound.value(), @value(), @magnitude()) }
   if @bound.to_u64() == 1 { return reduced_by(copy @top.magnitude, copy @bottom, @bound) }
   @reduced_given(@bound, common_factor(@top.magnitude, @bound))
 }
@@ -122,27 +126,46 @@ pub fn reduce_together(totals: [RunningTotal]) -> List<Quantity> {
   claim result.size == totals.size
   claim every i, total in totals { result[i].value().equals(total.magnitude()) }
 
-  if totals.size < fewest_to_share { return totals.map(total => total.reduced()) }
+  if totals.size < fewest_to_share { return reduce_each(totals) }
   longest = totals.max_by(total => total.bottom.bit_length()) else panic("there are several")
-  joins = totals.map(total => total.gains_by_sharing(longest.bottom))
-  if joins.count(each => each) < fewest_to_share { return totals.map(total => total.reduced()) }
+  reduce_sharing(totals, longest.bottom)
+}
+
+fn reduce_sharing(totals: [RunningTotal], bottom: Nat) -> List<Quantity> {
+  claim result.size == totals.size
+  claim every i, total in totals { result[i].value().equals(total.magnitude()) }
 
   // A zero holds the place of one that doesn't join in, and costs the others nothing.
-  tops =
-    List.filled_by(totals.size, i => if joins[i] { totals[i].top.magnitude } else { Nat.zero() })
-  factors = common_factors(tops, longest.bottom)
+  tops = totals.map(total => total.top_to_share(bottom))
+  if tops.count(top => not top.is_zero()) < fewest_to_share { return reduce_each(totals) }
+  factors = common_factors(tops, bottom)
   List.filled_by(totals.size, i => {
-    if joins[i] { totals[i].reduced_given(longest.bottom, factors[i]) } else { totals[i].reduced() }
+    if tops[i].is_zero() {
+      totals[i].reduced()
+    } else {
+      totals[i].reduced_given(bottom, factors[i])
+    }
   })
 }
 
-fn RunningTotal.gains_by_sharing(self, bottom: Nat) -> Bool {
-  claim if result { is_combination(bottom.value(), @value()) }
+fn reduce_each(totals: [RunningTotal]) -> List<Quantity> {
+  claim result.size == totals.size
+  claim every i, total in totals { result[i].value().equals(total.magnitude()) }
 
-  if not is_alike(@bound, bottom) { return false }
-  times = exact_quotient(bottom, @bottom) else return false
+  var reduced = List<Quantity>()
+  for total in totals { reduced.push(total.reduced()) }
+  reduced
+}
+
+// Returns its top if it gains by sharing a gcd with this bottom, and otherwise zero.
+fn RunningTotal.top_to_share(self, bottom: Nat) -> Nat {
+  claim result.value() == 0
+    or (result.value() == @magnitude().top and is_combination(bottom.value(), @value()))
+
+  if not is_alike(@bound, bottom) { return Nat.zero() }
+  times = exact_quotient(bottom, @bottom) else return Nat.zero()
   proof by_weights(bottom.value(), @value(), 0, times.value())
-  true
+  @top.magnitude
 }
 
 // Reduces it, given a bound and what that shares with the top.
