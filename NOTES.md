@@ -4,13 +4,13 @@
 None.
 
 ## Rules that must always hold
-1. Quantities are exact. Nothing overflows, and nothing is rounded except up to a batch.
+1. Quantities are exact, and in lowest terms. Nothing overflows, nothing is refused for its length, and nothing is rounded except up to a batch.
 2. A part's gross demand is what I asked for plus what each of its parents needs, and the parents that are listed account for all of it. In a schedule, that holds for each day.
 3. A part is settled after all of its parents, so its stock is counted once, however many places use it. It's rounded once in a plan, and at most once a day in a schedule.
 4. I'm never left short, and never told to get a batch that I could do without. In a schedule I'm never short on any day, and no batch is ordered that could have waited a day.
 5. A part that contains itself is refused, and I'm shown a loop that's really there. Nothing else is refused as a loop.
 6. Asking where a part is used gives everything that contains it, and nothing else.
-7. Sharing doesn't make it slow: the work follows the number of edges, and not the number of paths. A schedule's work follows the edges and the rows, and not the empty days, whether they're open or closed. An edge with a short quantity costs no more than a few passes over the digits of a long total.
+7. Sharing doesn't make it slow: the work follows the number of edges, and not the number of paths. A schedule's work follows the edges and the rows, and not the empty days, whether they're open or closed. An edge with a short quantity costs no more than a few passes over the digits of a long total. There's one exception: where two long numbers meet, at a shared part or in what's carried from day to day, that step's time may grow with the square of their length.
 8. A quantity that's written with an exponent is exactly equal to the same quantity written out in full.
 9. Whatever is printed reads back, and a text that has ever been read keeps giving the same quantity.
 10. A short text can't make reading slow, or make it panic.

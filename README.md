@@ -164,9 +164,58 @@ An order that would start on a closed day starts on the nearest open day before 
 A lead time still counts every day, open or closed. Demand and orders may be due on a closed day, and a delivery may arrive on one. A plan takes no notice of closed days.
 
 ## Size and speed
-A plan does one multiplication and one addition for each edge. With 100,000 parts, 950,000 edges and fractional quantities (test/large.stet), making the bill took 0.25 s and planning it 1 s, in 530 MB. Exact numbers can get long, and then each edge takes time and memory in proportion to their length. A part whose 50,000 parents all have different denominators takes 0.6 s. A chain of 3,000 levels of 1.03 reaches 6,000 digits and takes 0.06 s, and one of 20,000 levels takes 2 s and over 1 GB. Where two long fractions meet, the time can grow with the square of their length. An exponent adds at most 400 digits, but `Quantity.read` sets no limit on the digits that are written, and nor does reading JSON, so limit the length of any text from strangers: a decimal of a million digits takes about 8 s. A bill holds up to 2^30 parts and 2^30 edges, and panics beyond that.
+A plan does one multiplication and one addition for each edge. With 100,000 parts, 950,000 edges and fractional quantities (test/large.stet), making the bill took 0.5 s and planning it 1.3 s, in 530 MB. Exact numbers can get long, and then each edge takes time and memory in proportion to their length. A part whose 50,000 parents all have different denominators takes 0.7 s. A chain of 3,000 levels of 1.03 reaches 6,000 digits and takes 0.03 s, and one of 20,000 levels takes 0.8 s and over 1 GB. It's slower [where long totals meet](#where-long-totals-meet). An exponent adds at most 400 digits, but `Quantity.read` sets no limit on the digits that are written, and nor does reading JSON, so limit the length of any text from strangers: a fraction of a million digits takes about 3 s. A bill holds up to 2^30 parts and 2^30 edges, and panics beyond that.
 
-A schedule does one multiplication for each contribution that it lists, and sorts each part's days and then the orders. Empty days cost nothing. Scheduling that large bill, with one row for each part, took 1.4 s. A chain of 100 parts with demand on all 20,001 days has two million rows and as many orders, and took 3 s and 1.5 GB. An order's open day is found by binary search, however long the closure. Closing all 20,001 days, latest first, took 0.04 s.
+A schedule does one multiplication for each contribution that it lists, and sorts each part's days and then the orders. Empty days cost nothing. Scheduling that large bill, with one row for each part, took 1.7 s. A chain of 100 parts with demand on all 20,001 days has two million rows and as many orders, and took 3 s and 1.4 GB. An order's open day is found by binary search, however long the closure. Closing all 20,001 days, latest first, took 0.04 s.
+
+### Where long totals meet
+**A bill can be slow even though every quantity in it is short.** A part's total has in its denominator those of all the edges above it, so a few levels of yields such as 10000/9371 make totals of thousands of digits. Plain decimals take hundreds or thousands of levels to get that long. Where two long totals meet, that step's time can grow with the square of their length. They meet:
+- at a part that has several parents with long totals: once in a plan, and in each of its rows in a schedule. `where_used` meets the same going up.
+- in what such a part carries from day to day: stock, a delivery or the rest of a batch, or orders that a closed day moves together.
+
+So **expect it with many different yields, over five or more levels of shared parts,** and above all in a schedule of many days. Nothing is rounded or refused to save time.
+
+| Bill | Call | Exact | Edges rounded up to four decimals |
+|-|-|-|-|
+| 6,000 yields: 7 levels of 200 parts, with 5 children each | `plan` | 0.15 s | |
+| The same, with demand on each of 365 days (511,000 orders) | `schedule` | 20 s, in 3.2 GB | 2.1 s, in 0.6 GB |
+| The same, with batches for the last level | `schedule` | 26 s, in 3 GB | 2.2 s, in 0.6 GB |
+| 110,000 yields: 12 levels of 1,000 parts, with 10 children each | `plan` | 7 s | 0.15 s |
+| The same, for a part of the last level | `where_used` | 14 s | |
+| 8,000 levels of two parts, each using both of the next at decimals such as 1.03 | `plan` | 1.1 s | |
+| 3,000 levels of 1.03 and then 1,000 children, with demand on each of 50 days | `schedule` | 2.1 s, in 2.8 GB | |
+| The same, with ample stock of the children | `schedule` | 3.2 s | |
+| The same, with batches for them instead | `schedule` | 3.6 s | |
+
+Those times are from one core of a shared server. Days that are alike share much of their work, so a row can take longer if different parts are asked for on each day.
+
+To avoid the limit for yields, round each edge up before you make the bill:
+
+```stet
+import shop/quantities { Bill, Edge, Quantity, Request }
+
+fn main() {
+  exact: List<Edge<Text>> = [
+    Edge { parent: "pie", child: "filling", quantity: Quantity(10_000, 9_371) },
+    Edge { parent: "filling", child: "apple", quantity: Quantity(10_000, 8_243) },
+  ]
+
+  step = Quantity(1, 10_000)
+  rounded = exact.map(edge => Edge { ..edge, quantity: edge.quantity.round_up(step) })
+
+  var request = Request<Text>()
+  request.add_demand("pie", Quantity(1_000))
+  for edges in [exact, rounded] {
+    apples = Bill.new(edges).plan(request)["apple"].gross
+    Console.print("{apples.to_fixed(3, :half_up)} apples, or exactly {apples}")
+  }
+}
+```
+```
+1294.580 apples, or exactly 100000000000/77245153
+1294.727 apples, or exactly 1294.72704
+```
+That costs a little extra demand. An edge of 1 or more grows by less than 0.01%, and that builds up from level to level. On the first day of the 6,000 yields above, without batches, four decimals raise no part's gross demand by more than 0.031%. An edge far below 1 needs a smaller step, and where there's stock or a batch size, even a little more demand can call for another order or a whole batch.
 
 ## What's proved
 These rules are proved for parts that are Ints. Other kinds of part, such as Texts, run the same code, but are only tested. The proofs say what a call returns or refuses, and don't rule out a panic.
@@ -203,11 +252,13 @@ These rules are proved for parts that are Ints. Other kinds of part, such as Tex
 
 **Quantities**
 - Adding, subtracting, multiplying, dividing, comparing and rounding up are exact, and so is any number that `to_int` returns. One step is checked on every call: when a fraction is reduced, the common factor has to divide it evenly, or the call panics.
+- `checked_round_up` returns none just when the step is zero.
 - `Quantity.read` returns exactly the amount that's written, which with an exponent is the number times that power of ten. It takes digits with at most one point, alone or with an exponent from -400 to 400, and a fraction of whole numbers whose denominator isn't zero. It refuses everything else.
 - Every quantity is in lowest terms. So `==` holds just for equal amounts, `is_whole` is true just for whole ones, and `to_int` returns every whole amount that fits. All of that assumes that the `big` library finds the greatest common factor (gcd), which is only tested.
 
 ## What's only tested
 - That `Bill.new` doesn't panic, which it would if the graph library reported a false loop.
+- That `checked_round_up` never panics.
 - That parts are listed by their first mention, apart from parents being moved ahead.
 - That the library's gcd is the greatest common factor, on numbers of up to thousands of bits.
 - Printing quantities, that what's printed reads back, `to_fixed` and JSON.
@@ -217,5 +268,6 @@ These rules are proved for parts that are Ints. Other kinds of part, such as Tex
 - That the work follows the edges: a bill may be 100,000 levels deep, have a part with 50,000 parents in as many different fractions, or have 2^200 paths.
 - That a schedule's work follows the edges and the rows, and not the paths, the empty days or the length of a closure (tests/shapes.tests and test/quick_scheduling.stet).
 - That combining a long quantity with a short one takes time in proportion to its length (test/long_fractions.stet).
+- How long it takes where long totals meet, and what rounding yields costs (test/long_totals.stet, test/long_left_overs.stet and test/long_meetings.stet).
 
-tests/model.tests compares plans, loops and `where_used` on five parts with a slow model that follows every path. tests/schedule_model.tests compares schedules with one that visits every day, with and without closed days. tests/random_bills.tests checks the order, loops and `where_used` on up to 40 parts, and carries out their schedules' orders. tests/long_numbers.tests builds long fractions whose lowest terms are known without a gcd. tests/exponents.tests compares each exponent with the same number written out in full. test/importer.sh releases a program that imports the package with five kinds of part, and checks that it needn't prove any of the package's claims. test/readme.sh runs the three programs above.
+tests/model.tests compares plans, loops and `where_used` on five parts with a slow model that follows every path. tests/schedule_model.tests compares schedules with one that visits every day, with and without closed days. tests/random_bills.tests checks the order, loops and `where_used` on up to 40 parts, and carries out their schedules' orders. tests/long_numbers.tests builds long fractions whose lowest terms are known without a gcd. tests/exponents.tests compares each exponent with the same number written out in full. test/importer.sh releases a program that imports the package with five kinds of part, and checks that it needn't prove any of the package's claims. test/readme.sh runs the four programs above.

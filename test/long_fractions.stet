@@ -4,7 +4,7 @@
 import big { Nat }
 import quantities { Bill, Edge, Quantity, Request }
 
-// The whole plan takes about 40 passes over the digits, and one gcd of two long numbers takes
+// The longest of these takes about 50 passes over the digits, and one gcd of two long numbers takes
 // thousands.
 const max_passes = 400
 

@@ -16,7 +16,7 @@ block() {
   awk -v wanted="$1" '/^```/ { fences++; next } fences == 2 * wanted - 1' "$package/README.md"
 }
 
-for program in 1 3 5; do
+for program in 1 3 5 7; do
   block "$program" > src/main.stet
   stet run src/main.stet > printed.txt
   block $((program + 1)) | diff - printed.txt
