@@ -1,4 +1,4 @@
-// Compares schedules with a slow model, written from the rules in NOTES.md. The model visits every
+// Compares schedules with a slow model, written from the rules in README.md. The model visits every
 // day, even the empty ones, and counts in Ints.
 
 import quantities { Bill, Edge, Order, Quantity, Request, Row, Schedule }
