@@ -2,6 +2,7 @@ import big { Nat }
 import random
 import ./helpers { made_of, random_factors }
 import ./netting { supply_for }
+import ./test/support/amounts { over, rest_of }
 
 // Nets each day by itself, as a plan would, with everything in lowest terms.
 fn one_by_one(needs: [Need], stock: Quantity, batch: BatchSize?) -> List<Outcome> {
@@ -30,8 +31,8 @@ test "long fractions are carried as they would be one day at a time" (seed: Int)
 
 test "a long run of days is carried across its groups, even if a day leaves nothing" {
   bottom = each(Nat.from_u64(3).pow(400), Nat.from_u64(10).pow(200))
-  share = Quantity.from_big(Nat.from_u64(7).pow(220), bottom) else panic("it isn't zero")
-  rest = Quantity(1).checked_sub(share) else panic("the share is below one")
+  share = over(Nat.from_u64(7).pow(220), bottom)
+  rest = rest_of(share)
   needs = List.filled_by(2 * group_size + 5, day => Need {
     gross: if day % 3 == 1 { rest } else { share },
     delivered: Quantity(0),

@@ -4,10 +4,8 @@ import ./bill { Bill }
 import ./edges { Edge }
 import ./quantity { Quantity }
 import ./request { Request }
-
-pub fn amount(text: Str) -> Quantity {
-  Quantity.read(text) else panic("a test's quantity is valid")
-}
+import ./rows { Row }
+import ./test/support/amounts { amount, over }
 
 // Reads edges such as "bike 2 wheel, wheel 36 spoke".
 pub fn edges_of(text: Str) -> List<Edge<Text>> {
@@ -48,10 +46,21 @@ pub fn listing(quantities: Map<Text, Quantity>) -> Text {
   quantities.map((part, quantity) => "{part} {quantity}").join(", ")
 }
 
+// Plans a request, and writes what to get of each part.
+pub fn planned(edges: Str, request: Str) -> Text {
+  plan = bill_of(edges).plan(request_of(request))
+  plan.map((part, line) => "{part} {line.supply.planned}").join(", ")
+}
+
+// Gives each row's day, and what's needed, delivered, ordered and left over.
+pub fn figures(rows: [Row<Text>]) -> Text {
+  rows.map(row => "{row.day}: {row.gross} {row.delivered} {row.ordered} {row.left_over}").join(", ")
+}
+
 // Returns a fraction whose denominator is some of these factors, so that two of them share many.
 pub fn made_of(factors: [Nat], chance: F64, edit rng: random.Rng) -> Quantity {
   top = Nat.from_bytes(rng.bytes(rng.below(200)))
-  Quantity.from_big(top, product_of(factors, chance, edit rng)) else panic("no factor is zero")
+  over(top, product_of(factors, chance, edit rng))
 }
 
 // Takes each factor with this chance.

@@ -1,4 +1,4 @@
-import ./helpers { amount }
+import ./test/support/amounts { amount }
 
 // Gives the stock that's used, the net demand, what's planned and what's left over.
 fn figures(gross: Str, on_hand: Str, batch: Str? = none) -> Text {

@@ -1,12 +1,8 @@
-import ./helpers { bill_of, edges_of, listing, request_of }
+import ./helpers { bill_of, edges_of, listing, planned, request_of }
 
 const bike = "bike 2 wheel, bike 1 frame, wheel 36 spoke, wheel 2 bolt, frame 5 bolt"
 
 fn plan_of(edges: Str, request: Str) -> Plan<Text> { bill_of(edges).plan(request_of(request)) }
-
-fn planned(edges: Str, request: Str) -> Text {
-  plan_of(edges, request).map((part, line) => "{part} {line.supply.planned}").join(", ")
-}
 
 test "quantities multiply along a path, and add up across paths" {
   expect planned(bike, "want 10 bike") == "bike 10, wheel 20, frame 10, spoke 720, bolt 90"

@@ -1,5 +1,6 @@
 import random
 import ./helpers { made_of, random_factors }
+import ./test/support/amounts { over }
 
 test "a running total comes to what plain addition does" (seed: Int) {
   var rng = random.new(seed), plain = Quantity(0), running = RunningTotal(Quantity(0))
@@ -32,8 +33,7 @@ test "totals that are reduced together come to what they do alone" (seed: Int) {
 }
 
 test "long terms are seen to have canceled out only once they have" {
-  share = Quantity.from_big(Nat.from_u64(2).pow(1_000), Nat.from_u64(3).pow(700))
-    else panic("it isn't zero")
+  share = over(Nat.from_u64(2).pow(1_000), Nat.from_u64(3).pow(700))
   var running = RunningTotal(share)
   running.add(share)
   expect not running.has_canceled_out()

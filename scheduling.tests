@@ -1,4 +1,4 @@
-import ./helpers { bill_of, edges_of, listing, request_of }
+import ./helpers { bill_of, edges_of, figures, listing, planned, request_of }
 import ./quantities { ClosedDayOutOfRange, DayOutOfRange, LeadTimeOutOfRange }
 
 const bike = "bike 2 wheel, bike 5 bolt, wheel 2 bolt"
@@ -22,16 +22,6 @@ fn Schedule.order_list<Part: Key + Copy + Owned + Shown>(self) -> Text {
     .join(", ")
 }
 
-// Gives each row's day, and what's needed, delivered, ordered and left over.
-fn figures(rows: [Row<Text>]) -> Text {
-  rows.map(row => "{row.day}: {row.gross} {row.delivered} {row.ordered} {row.left_over}").join(", ")
-}
-
-fn totals(edges: Str, request: Str) -> Text {
-  plan = bill_of(edges).plan(request_of(request))
-  plan.map((part, line) => "{part} {line.supply.planned}").join(", ")
-}
-
 test "orders are worked back from the day that demand is due" {
   schedule = bikes("want 10 bike on 12")
   expect schedule.order_list() == "bolt 50 3 7, bolt 50 6 10, wheel 17 7 10, bike 10 10 12"
@@ -39,7 +29,7 @@ test "orders are worked back from the day that demand is due" {
   bolts = schedule.rows["bolt"]
   expect figures(bolts) == "7: 34 0 50 36, 10: 50 0 50 36"
   expect bolts.map(row => listing(row.contributions)) == ["wheel 34", "bike 50"]
-  expect totals(bike, "{workshop}, want 10 bike on 12") == "bike 10, wheel 17, bolt 100"
+  expect planned(bike, "{workshop}, want 10 bike on 12") == "bike 10, wheel 17, bolt 100"
 }
 
 test "a delivery spares an order only if it arrives in time" {
@@ -52,7 +42,7 @@ test "a delivery spares an order only if it arrives in time" {
   schedule = schedule_of(bike, request)
   expect schedule.order_list() == "{orders}, wheel 17 7 10, bike 10 10 12"
   expect figures(schedule.rows["bolt"]) == bolts
-  expect totals(bike, request) == "bike 10, wheel 17, bolt 100"
+  expect planned(bike, request) == "bike 10, wheel 17, bolt 100"
 }
 
 test "a delivery passes no demand down" {
@@ -75,7 +65,7 @@ test "demand may be given in any order, and the rest of a batch is carried forwa
     == "loaf 30 0 0, flour 25 0 0, loaf 31 1 1, loaf 30 2 2, flour 25 2 2"
   expect figures(schedule.rows["loaf"]) == "0: 30 0 30 0, 1: 31 0 31 0, 2: 30 0 30 0"
   expect figures(schedule.rows["flour"]) == "0: 10 0 25 15, 1: 31/3 0 0 14/3, 2: 10 0 25 59/3"
-  expect totals("loaf 1/3 flour", request) == "loaf 91, flour 50"
+  expect planned("loaf 1/3 flour", request) == "loaf 91, flour 50"
 }
 
 test "what's needed on one day is one row and one order" {
@@ -119,7 +109,7 @@ test "a schedule and a plan both refuse an unknown part, wherever it's named" {
   )
   request = "want 10 bike on 12, {entry.replace("#", each("0", "1"))}"
   expect schedule_of(bike, request) fails UnknownPart { part: "blot" }
-  expect totals(bike, request) fails UnknownPart { part: "blot" }
+  expect planned(bike, request) fails UnknownPart { part: "blot" }
 }
 
 test "every part is listed, even with no rows" {
@@ -148,7 +138,7 @@ test "an order's parts are needed on the day that it really starts, and the plan
   expect schedule.order_list() == "bolt 50 1 5, bolt 50 4 8, wheel 17 5 8, bike 10 8 12"
   expect figures(schedule.rows["bike"]) == "12: 10 0 10 0"
   expect figures(schedule.rows["bolt"]) == "5: 34 0 50 36, 8: 50 0 50 36"
-  expect totals(bike, request) == "bike 10, wheel 17, bolt 100"
+  expect planned(bike, request) == "bike 10, wheel 17, bolt 100"
   expect bill_of(bike).plan(request_of(request)) == bill_of(bike).plan(request_of(open))
 }
 

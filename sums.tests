@@ -1,6 +1,7 @@
 import big { Nat }
 import random
 import ./helpers { made_of, random_factors }
+import ./test/support/amounts { over, rest_of }
 
 test "long and short terms come to what adding them in turn does" (seed: Int) {
   var rng = random.new(seed)
@@ -13,8 +14,8 @@ test "long terms that cancel each other leave no long denominator behind" {
   var terms = List<Quantity>()
   for i in 0..100 {
     bottom = Nat.from_u64(1).shl(600).add(Nat.from_u64(u64(2 * i + 1)))
-    share = Quantity.from_big(Nat.from_u64(1), bottom) else panic("it isn't zero")
-    terms.extend([share, Quantity(1).checked_sub(share) else panic("a share is below one")])
+    share = over(Nat.from_u64(1), bottom)
+    terms.extend([share, rest_of(share)])
   }
 
   expect sum(terms) == Quantity(100)
@@ -38,9 +39,7 @@ test "days that are added together come to what they do alone" (seed: Int) {
 
 test "long terms that partly cancel each other leave only a few denominators behind" {
   factors = List.filled_by(101, i => Nat.from_u64(1).shl(600).add(Nat.from_u64(u64(2 * i + 1))))
-  terms = List.filled_by(100, i => {
-    Quantity.from_big(Nat.from_u64(2), factors[i].mul(factors[i + 1])) else panic("it isn't zero")
-  })
+  terms = List.filled_by(100, i => { over(Nat.from_u64(2), factors[i].mul(factors[i + 1])) })
 
   expect sum(terms) == added_in_turn(terms)
   expect not running_total_of(terms).has_put_off((most_growth + 1) * 1_201)

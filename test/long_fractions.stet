@@ -3,6 +3,7 @@
 
 import big { Nat }
 import quantities { Bill, Edge, Quantity, Request }
+import ./support/amounts { over }
 
 // The longest of these takes about 50 passes over the digits, and one gcd of two long numbers takes
 // thousands.
@@ -21,8 +22,7 @@ fn time_of<T, E>(work: fn() -> T fails E) -> Duration {
 }
 
 fn main() -> u8 {
-  long = Quantity.from_big(Nat.from_u64(1_001).pow(60_000), Nat.from_u64(1_000).pow(60_000))
-    else panic("the denominator isn't zero")
+  long = over(Nat.from_u64(1_001).pow(60_000), Nat.from_u64(1_000).pow(60_000))
   short = Quantity(7, 30)
   large = Quantity(Int.max_value()).mul(Quantity(Int.max_value(), 3))
 

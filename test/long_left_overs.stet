@@ -1,9 +1,8 @@
 // Times bills whose edges are short, but which carry long totals from day to day.
 
 import quantities { Bill, Edge, Quantity, Request }
+import ./support/amounts { amount }
 import ./support/timed_bills { check, is_quick, time_year_of_yields }
-
-fn amount(text: Str) -> Quantity { Quantity.read(text) else panic("a test's quantity is valid") }
 
 type Children = plain | stocked | batched
 

@@ -4,6 +4,7 @@
 import big { Nat }
 import quantities { Bill, Edge, Quantity, Request }
 import random
+import ./support/amounts { over }
 
 const days = 40
 const repeats = 10
@@ -40,8 +41,7 @@ fn is_quick(kind: Kind, has_stock: Bool, has_batches: Bool, edit rng: random.Rng
   for parent in 1..=5 + rng.below(4) {
     edges.push(Edge { parent, child: 0, quantity: Quantity(1 + rng.below(300), 100) })
     for day in 0..days {
-      demand = Quantity.from_big(Nat.from_bytes(rng.bytes(bytes)), bottom)
-      request.add_demand_on(parent, demand else panic("the denominator isn't zero"), day)
+      request.add_demand_on(parent, over(Nat.from_bytes(rng.bytes(bytes)), bottom), day)
     }
   }
 

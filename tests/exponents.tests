@@ -2,8 +2,7 @@
 
 import json
 import quantities { Bill, Edge, Quantity, Request }
-
-fn amount(text: Str) -> Quantity { Quantity.read(text) else panic("a test's quantity is valid") }
+import ../test/support/amounts { amount }
 
 fn reprinted(text: Str) -> Text { "{amount(text)}" }
 

@@ -5,6 +5,7 @@ import big { Nat }
 import json
 import quantities { Bill, Edge, Quantity, Request }
 import random
+import ../test/support/amounts { over, rest_of }
 
 data Pair { top: Nat, bottom: Nat }
 
@@ -23,10 +24,6 @@ fn coprime(edit rng: random.Rng) -> Pair {
 // Returns a number from 1 to 2^max_bits.
 fn positive(edit rng: random.Rng, max_bits: Size) -> Nat {
   Nat.from_bytes(rng.bytes(max_bits / 8 + 1)).low_bits(rng.below(max_bits + 1)).add(Nat.from_u64(1))
-}
-
-fn over(top: Nat, bottom: Nat) -> Quantity {
-  Quantity.from_big(top, bottom) else panic("a test's denominator isn't zero")
 }
 
 fn random_quantity(edit rng: random.Rng) -> Quantity {
@@ -113,7 +110,7 @@ test "a decimal of thousands of places is read and printed with none of them los
 test "long shares of a part that add up to one need just one batch" {
   n = Nat.from_u64(3).pow(200)
   share = over(Nat.from_u64(1), n)
-  rest = Quantity(1).checked_sub(share) else panic("a share is below one")
+  rest = rest_of(share)
   bill = Bill<Text>.new([
     Edge { parent: "a", child: "s", quantity: share },
     Edge { parent: "b", child: "s", quantity: rest },

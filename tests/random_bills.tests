@@ -3,21 +3,14 @@
 
 import quantities { Bill, Edge, Loop, Quantity, Request }
 import random
+import ./ranked_edges { ranked_edges }
 
 const part_count = 40
 
-// The parts are ranked at random, and every edge leads down the ranks. So there's no loop, and
-// neither a part's name nor its first mention says where it belongs.
 fn random_edges(edit rng: random.Rng) -> List<Edge<Int>> {
-  var ranked = List.filled_by(part_count, part => part), edges = List<Edge<Int>>()
-  rng.shuffle(edit ranked)
-  for _ in 0..rng.below(3 * part_count) {
-    ends = rng.sample(List.filled_by(part_count, rank => rank), 2).sorted()
-    quantity = Quantity(rng.below(8), 1 + rng.below(6))
-    edges.push(Edge { parent: ranked[ends[0]], child: ranked[ends[1]], quantity })
-  }
-
-  edges
+  ranked_edges(part_count, 3 * part_count, edit rng, (parent, child, edit draws) => {
+    Edge<Int> { parent, child, quantity: Quantity(draws.below(8), 1 + draws.below(6)) }
+  })
 }
 
 fn is_linked(edges: [Edge<Int>], parent: Int, child: Int) -> Bool {

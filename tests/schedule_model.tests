@@ -3,6 +3,7 @@
 
 import quantities { Bill, Edge, Order, Quantity, Request, Row, Schedule }
 import random
+import ./ranked_edges { ranked_edges }
 
 // With so few parts and days, much is shared and many things fall on one day.
 const part_count = 5
@@ -23,11 +24,8 @@ type Kind = want | want_today | have | deliver | batch | lead | close
 data Entry { kind: Kind, part: Int, number: Int, day: Int }
 
 fn random_links(edit rng: random.Rng) -> List<Link> {
-  var ranked = List.filled_by(part_count, part => part)
-  rng.shuffle(edit ranked)
-  List.filled_by(rng.below(12), _ => {
-    ends = rng.sample(List.filled_by(part_count, rank => rank), 2).sorted()
-    Link { parent: ranked[ends[0]], child: ranked[ends[1]], sixths: rng.below(13) }
+  ranked_edges(part_count, 12, edit rng, (parent, child, edit draws) => {
+    Link { parent, child, sixths: draws.below(13) }
   })
 }
 

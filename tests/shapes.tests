@@ -3,6 +3,7 @@
 import big { Nat }
 import quantities { Bill, Edge, Loop, Quantity, Request }
 import random
+import ../test/support/amounts { over }
 
 fn link(parent: Int, child: Int) -> Edge<Int> { Edge { parent, child, quantity: Quantity(1) } }
 
@@ -19,7 +20,7 @@ test "200 stacked diamonds have 2^200 paths, and each is counted" {
   }
 
   bill = Bill.new(edges)
-  paths = Quantity.from_big(Nat.from_u64(2).pow(200), Nat.from_u64(1))
+  paths = over(Nat.from_u64(2).pow(200), Nat.from_u64(1))
   expect paths == bill.plan(one_of(0))[600].gross
   expect paths == bill.where_used(600)[0]
 }
@@ -87,7 +88,7 @@ test "200 stacked diamonds with a slower side spread 2^200 paths over 201 days" 
     if order.part == 600 { ordered = ordered.add(order.quantity) }
   }
 
-  expect Quantity.from_big(Nat.from_u64(2).pow(200), Nat.from_u64(1)) == ordered
+  expect over(Nat.from_u64(2).pow(200), Nat.from_u64(1)) == ordered
 }
 
 test "a very deep chain may start a billion days late" {
