@@ -267,7 +267,7 @@ These rules are proved for parts that are Ints. Other kinds of part, such as Tex
 - The part and the number that `DayOutOfRange` and `LeadTimeOutOfRange` name.
 - That the work follows the edges: a bill may be 100,000 levels deep, have a part with 50,000 parents in as many different fractions, or have 2^200 paths.
 - That a schedule's work follows the edges and the rows, and not the paths, the empty days or the length of a closure (tests/shapes.tests and test/quick_scheduling.stet).
-- That combining a long quantity with a short one takes time in proportion to its length (test/long_fractions.stet).
-- How long it takes where long totals meet, and what rounding yields costs (test/long_totals.stet, test/long_left_overs.stet and test/long_meetings.stet).
+- That combining a long quantity with a short one takes time in proportion to its length (test/long_with_short.stet).
+- How long it takes where long totals meet, and what rounding yields costs (test/shared_part_totals.stet, test/carried_totals.stet and test/gcds_per_row.stet).
 
 tests/model.tests compares plans, loops and `where_used` on five parts with a slow model that follows every path. tests/schedule_model.tests compares schedules with one that visits every day, with and without closed days. tests/random_bills.tests checks the order, loops and `where_used` on up to 40 parts, and carries out their schedules' orders. tests/long_numbers.tests builds long fractions whose lowest terms are known without a gcd. tests/exponents.tests compares each exponent with the same number written out in full. test/importer.sh releases a program that imports the package with five kinds of part, and checks that it needn't prove any of the package's claims. test/readme.sh runs the four programs above.

@@ -2,6 +2,7 @@
 // prints how long it took.
 
 import quantities { Bill, Edge, Quantity, Request }
+import ./support/timing { timed }
 
 const levels = 20
 const width = 5_000
@@ -30,16 +31,10 @@ fn main() -> u8 {
   var request = Request<Text>()
   for column in 0..width { request.add_demand(name(0, column), Quantity(column + 1)) }
 
-  started = Clock.monotonic()
-  bill = Bill.new(edges)
-  built = Clock.monotonic()
-  plan = bill.plan(request)
-  planned = Clock.monotonic()
-  containers = bill.where_used(name(levels - 1, 0))
-  traced = Clock.monotonic()
-  Console.print(
-    "bill {built - started}, plan {planned - built}, where used {traced - planned} for {containers.size} parts"
-  )
+  (bill, making) = timed(() => Bill.new(edges))
+  (plan, planning) = timed(() => bill.plan(request))
+  (containers, tracing) = timed(() => bill.where_used(name(levels - 1, 0)))
+  Console.print("bill {making}, plan {planning}, where used {tracing} for {containers.size} parts")
 
   var raw_materials = Quantity(0)
   for column in 0..width {
@@ -55,9 +50,8 @@ fn main() -> u8 {
     for column in 0..width { request.set_lead_time(name(level, column), level) }
   }
 
-  dated = Clock.monotonic()
-  orders = bill.schedule(request).orders
-  Console.print("schedule {Clock.monotonic() - dated} for {orders.size} orders")
+  (orders, scheduling) = timed(() => bill.schedule(request).orders)
+  Console.print("schedule {scheduling} for {orders.size} orders")
 
   // Each level has one lead time, so each part has one order.
   if orders.size != plan.size

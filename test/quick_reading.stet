@@ -3,22 +3,11 @@
 
 import json
 import quantities { Quantity }
+import ./support/timing { best_time, exit_code, is_within_limit }
 
 // The slowest case takes about 10 times as long as its plain text. Working out the value of a long
 // exponent, or of the number before a bad one, takes over 200 times as long.
-const max_ratio = 100
-
-// Takes the best of several runs, since the machine may be busy.
-fn time_of<T>(work: fn() -> T) -> Duration {
-  var best = 1h
-  for _ in 0..5 {
-    started = Clock.monotonic()
-    for _ in 0..10 { _ = work() }
-    best = min(best, Clock.monotonic() - started)
-  }
-
-  best / 10
-}
+const max_ratio = 100.0
 
 // Reads a text directly, as a JSON number and as a JSON string, and counts those that accept it.
 fn times_accepted(text: Str) -> Int {
@@ -30,38 +19,38 @@ fn times_accepted(text: Str) -> Int {
   readings.count(reading => reading is not none)
 }
 
-fn is_quick(text: Str, is_valid: Bool, plain: Duration) -> Bool {
-  took = time_of(() => times_accepted(text))
-  ratio = took.float_seconds() / plain.float_seconds()
-  Console.print("{text.first_bytes(24)} ({text.size} bytes): {took}, or {ratio.to_fixed(1)} times")
-  ratio <= F64(max_ratio) and times_accepted(text) == if is_valid { 3 } else { 0 }
+fn reading_time(text: Str) -> Duration { best_time(tries: 5, runs: 10, () => times_accepted(text)) }
+
+fn is_judged_quickly(text: Str, is_valid: Bool, plain: Duration) -> Bool {
+  name = "{text.first_bytes(24)} ({text.size} bytes)"
+  is_within_limit(name, reading_time(text), plain, max_ratio)
+    and times_accepted(text) == if is_valid { 3 } else { 0 }
 }
 
 fn main() -> u8 {
   // The short texts are compared with 1e-400 in full, and the long ones with junk of their length.
   in_full = "0." + "0".repeat(399) + "1"
-  short = time_of(() => times_accepted(in_full))
+  short = reading_time(in_full)
 
   nines = "9".repeat(1_000_000)
   zeros = "0".repeat(1_000_000)
   junk = "x{nines}"
-  long = time_of(() => times_accepted(junk))
+  long = reading_time(junk)
 
-  results = [
-    is_quick("1e400", true, short),
-    is_quick("1e-400", true, short),
-    is_quick("9.8765432109876543e-400", true, short),
-    is_quick("1e401", false, short),
-    is_quick("1e-401", false, short),
-    is_quick("0e401", false, short),
-    is_quick("1e999999999", false, short),
-    is_quick("1e18446744073709551617", false, short),
-    is_quick("1e-9223372036854775808", false, short),
-    is_quick("1e{nines}", false, long),
-    is_quick("1e-{nines}", false, long),
-    is_quick("1e{zeros}401", false, long),
-    is_quick("1e{zeros}400", true, long),
-    is_quick("{nines}e401", false, long),
-  ]
-  if results.has(false) { 1 } else { 0 }
+  exit_code([
+    is_judged_quickly("1e400", is_valid: true, short),
+    is_judged_quickly("1e-400", is_valid: true, short),
+    is_judged_quickly("9.8765432109876543e-400", is_valid: true, short),
+    is_judged_quickly("1e401", is_valid: false, short),
+    is_judged_quickly("1e-401", is_valid: false, short),
+    is_judged_quickly("0e401", is_valid: false, short),
+    is_judged_quickly("1e999999999", is_valid: false, short),
+    is_judged_quickly("1e18446744073709551617", is_valid: false, short),
+    is_judged_quickly("1e-9223372036854775808", is_valid: false, short),
+    is_judged_quickly("1e{nines}", is_valid: false, long),
+    is_judged_quickly("1e-{nines}", is_valid: false, long),
+    is_judged_quickly("1e{zeros}401", is_valid: false, long),
+    is_judged_quickly("1e{zeros}400", is_valid: true, long),
+    is_judged_quickly("{nines}e401", is_valid: false, long),
+  ])
 }

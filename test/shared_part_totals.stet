@@ -1,17 +1,16 @@
 // Times bills whose edges are short, but whose long totals meet at shared parts.
 
 import quantities { Bill, Edge, Quantity, Request }
-import ./support/timed_bills { check, is_quick, time_year_of_yields, yields }
+import ./support/timed_bills { Edges, check, time_year_of_yields, yields }
+import ./support/timing { exit_code, is_ever_within_limit, timed }
 
-fn time_deep_yields(is_rounded: Bool) -> Duration {
-  bill = yields(12, 1_000, 10, is_rounded)
+fn time_deep_yields(edges: Edges) -> Duration {
+  bill = yields(levels: 12, width: 1_000, children: 10, edges)
   var request = Request<Int>()
   for i in 0..1_000 { request.add_demand(i, Quantity(1)) }
 
-  started = Clock.monotonic()
-  plan = bill.plan(request)
-  took = Clock.monotonic() - started
-  if not is_rounded {
+  (plan, took) = timed(() => bill.plan(request))
+  if edges is :exact {
     check(plan[11_000].gross.to_fixed(6, :half_up), "356225602067.290422")
   }
 
@@ -31,9 +30,7 @@ fn time_deep_decimals(is_shared: Bool) -> Duration {
   bill = Bill.new(edges)
   for top in 0..2 { request.add_demand(top, Quantity(1)) }
 
-  started = Clock.monotonic()
-  plan = bill.plan(request)
-  took = Clock.monotonic() - started
+  (plan, took) = timed(() => bill.plan(request))
   check("{plan.size}", "16000")
   if is_shared {
     check([2, 3, 4, 5].map(part => "{plan[part].gross}").join(" "), "1.54 1.56 2.3818 2.4122")
@@ -47,8 +44,8 @@ fn time_deep_decimals(is_shared: Bool) -> Duration {
 fn cost_of_rounding() -> Quantity {
   var request = Request<Int>(), most = Quantity(1)
   for i in 0..200 { request.add_demand(i, Quantity(1 + i % 50)) }
-  exact = yields(7, 200, 5, is_rounded: false).plan(request)
-  for part, line in yields(7, 200, 5, is_rounded: true).plan(request) {
+  exact = yields(levels: 7, width: 200, children: 5, :exact).plan(request)
+  for part, line in yields(levels: 7, width: 200, children: 5, :rounded).plan(request) {
     ratio = line.gross.checked_div(exact[part].gross) else panic("every part is needed")
     if ratio.compare(Quantity(1)) < 0 { panic("rounding up never lowers a gross demand") }
     if ratio.compare(most) > 0 { most = ratio }
@@ -59,11 +56,27 @@ fn cost_of_rounding() -> Quantity {
 
 fn main() -> u8 {
   check(cost_of_rounding().to_fixed(3, :up), "0.031")
-  verdicts = [
-    is_quick("a year of yields", 20, is_hard => time_year_of_yields(false, not is_hard)),
-    is_quick("deep yields", 90, is_hard => time_deep_yields(not is_hard)),
-    is_quick("deep decimals", 15, is_hard => time_deep_decimals(is_hard)),
-  ]
-
-  if verdicts.has(false) { 1 } else { 0 }
+  exit_code([
+    is_ever_within_limit(
+      "a year of yields",
+      time: () => time_year_of_yields(:exact, has_batches: false),
+      time_plain: () => time_year_of_yields(:rounded, has_batches: false),
+      limit: 20.0,
+      tries: 3,
+    ),
+    is_ever_within_limit(
+      "deep yields",
+      time: () => time_deep_yields(:exact),
+      time_plain: () => time_deep_yields(:rounded),
+      limit: 90.0,
+      tries: 3,
+    ),
+    is_ever_within_limit(
+      "deep decimals",
+      time: () => time_deep_decimals(is_shared: true),
+      time_plain: () => time_deep_decimals(is_shared: false),
+      limit: 15.0,
+      tries: 3,
+    ),
+  ])
 }

@@ -2,7 +2,8 @@
 
 import quantities { Bill, Edge, Quantity, Request }
 import ./support/amounts { amount }
-import ./support/timed_bills { check, is_quick, time_year_of_yields }
+import ./support/timed_bills { check, time_year_of_yields }
+import ./support/timing { exit_code, is_ever_within_limit, timed }
 
 type Children = plain | stocked | batched
 
@@ -18,9 +19,7 @@ fn time_deep_chain(children: Children) -> Duration {
   }
 
   bill = Bill.new(edges)
-  started = Clock.monotonic()
-  schedule = bill.schedule(request)
-  took = Clock.monotonic() - started
+  (schedule, took) = timed(() => bill.schedule(request))
   check("{schedule.orders.size}", if children is :stocked { "150050" } else { "200050" })
   if children is :batched {
     for child in 3_001..=4_000 {
@@ -33,19 +32,27 @@ fn time_deep_chain(children: Children) -> Duration {
 }
 
 fn main() -> u8 {
-  verdicts = [
-    is_quick("yields in batches", 20, is_hard => time_year_of_yields(true, not is_hard)),
-    is_quick(
+  exit_code([
+    is_ever_within_limit(
+      "yields in batches",
+      time: () => time_year_of_yields(:exact, has_batches: true),
+      time_plain: () => time_year_of_yields(:rounded, has_batches: true),
+      limit: 20.0,
+      tries: 3,
+    ),
+    is_ever_within_limit(
       "a chain with stock",
-      4,
-      is_hard => time_deep_chain(if is_hard { :stocked } else { :plain }),
+      time: () => time_deep_chain(:stocked),
+      time_plain: () => time_deep_chain(:plain),
+      limit: 4.0,
+      tries: 3,
     ),
-    is_quick(
+    is_ever_within_limit(
       "a chain with batches",
-      4,
-      is_hard => time_deep_chain(if is_hard { :batched } else { :plain }),
+      time: () => time_deep_chain(:batched),
+      time_plain: () => time_deep_chain(:plain),
+      limit: 4.0,
+      tries: 3,
     ),
-  ]
-
-  if verdicts.has(false) { 1 } else { 0 }
+  ])
 }

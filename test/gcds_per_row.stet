@@ -5,6 +5,7 @@ import big { Nat }
 import quantities { Bill, Edge, Quantity, Request }
 import random
 import ./support/amounts { over }
+import ./support/timing { average_time, exit_code, is_within_limit }
 
 const days = 40
 const repeats = 10
@@ -15,12 +16,6 @@ table Kind | per_line: F64 | per_row: F64 {
   decimal  | 0.5           | 0.5
   twelfth  | 0.5           | 0.5
   fraction | 2.0           | 1.0
-}
-
-fn seconds_for<T, E>(count: Size, work: fn() -> T fails E) -> F64 {
-  started = Clock.monotonic()
-  for _ in 0..count { _ = work() }
-  (Clock.monotonic() - started).float_seconds()
 }
 
 // Returns a denominator of about 15,000 digits, so that a gcd outweighs the passes over it.
@@ -34,7 +29,7 @@ fn denominator_of(kind: Kind, edit rng: random.Rng) -> Nat {
 }
 
 // Part 0 has several parents, each of which is asked for in long quantities of this kind.
-fn is_quick(kind: Kind, has_stock: Bool, has_batches: Bool, edit rng: random.Rng) -> Bool {
+fn takes_few_gcds(kind: Kind, has_stock: Bool, has_batches: Bool, edit rng: random.Rng) -> Bool {
   bottom = denominator_of(kind, edit rng)
   bytes = bottom.bit_length() / 8
   var edges = List<Edge<Int>>(), request = Request<Int>()
@@ -52,30 +47,28 @@ fn is_quick(kind: Kind, has_stock: Bool, has_batches: Bool, edit rng: random.Rng
 
   // The machine's speed comes and goes, so the three take turns, for about as long as each other,
   // and each keeps its best time.
-  var gcds = F64.infinity(), plans = F64.infinity(), schedule = F64.infinity()
+  var gcd = 1h, line = 1h, row = 1h
   for _ in 0..5 {
-    gcds = min(gcds, seconds_for(repeats, () => top.gcd(bottom)))
-    plans = min(plans, seconds_for(repeats, () => bill.plan(request)))
-    schedule = min(schedule, seconds_for(1, () => bill.schedule(request)))
+    gcd = min(gcd, average_time(repeats, () => top.gcd(bottom)))
+    line = min(line, average_time(repeats, () => bill.plan(request)))
+    row = min(row, average_time(runs: 1, () => bill.schedule(request)) / days)
   }
 
-  per_line = plans / gcds
-  per_row = schedule / F64(days) / (gcds / F64(repeats))
-  Console.print(
-    "{kind}, stock {has_stock}, batches {has_batches}: {per_line.to_fixed(2)} gcds a line, {per_row.to_fixed(2)} a row"
-  )
-  per_line <= kind.per_line and per_row <= kind.per_row
+  name = "{kind}, stock {has_stock}, batches {has_batches}"
+  is_line_quick = is_within_limit("{name}, a line", line, gcd, kind.per_line)
+  is_row_quick = is_within_limit("{name}, a row", row, gcd, kind.per_row)
+  is_line_quick and is_row_quick
 }
 
 fn main() -> u8 {
-  var rng = random.new(1), code: u8 = 0
+  var rng = random.new(1), verdicts = List<Bool>()
   for kind in Kind.all {
     for has_stock in [false, true] {
       for has_batches in [false, true] {
-        if not is_quick(kind, has_stock, has_batches, edit rng) { code = 1 }
+        verdicts.push(takes_few_gcds(kind, has_stock, has_batches, edit rng))
       }
     }
   }
 
-  code
+  exit_code(verdicts)
 }
