@@ -5,7 +5,7 @@ import ./edges { Edge }
 import ./quantity { Quantity }
 import ./request { Request }
 import ./rows { Row }
-import ./test/support/amounts { amount, over }
+import ./test/support/amounts { amount, over, rest_of }
 
 // Reads edges such as "bike 2 wheel, wheel 36 spoke".
 pub fn edges_of(text: Str) -> List<Edge<Text>> {
@@ -55,6 +55,12 @@ pub fn planned(edges: Str, request: Str) -> Text {
 // Gives each row's day, and what's needed, delivered, ordered and left over.
 pub fn figures(rows: [Row<Text>]) -> Text {
   rows.map(row => "{row.day}: {row.gross} {row.delivered} {row.ordered} {row.left_over}").join(", ")
+}
+
+// Returns 1/N and (N - 1)/N, for an N that's long.
+pub fn long_shares() -> (Quantity, Quantity) {
+  share = over(Nat.from_u64(1), Nat.from_u64(3).pow(400))
+  (share, rest_of(share))
 }
 
 // Returns a fraction whose denominator is some of these factors, so that two of them share many.

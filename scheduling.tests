@@ -1,4 +1,4 @@
-import ./helpers { bill_of, edges_of, figures, listing, planned, request_of }
+import ./helpers { bill_of, edges_of, figures, listing, long_shares, planned, request_of }
 import ./quantities { ClosedDayOutOfRange, DayOutOfRange, LeadTimeOutOfRange }
 
 const bike = "bike 2 wheel, bike 5 bolt, wheel 2 bolt"
@@ -179,4 +179,41 @@ test "a part's orders that start together stay separate, and their needs add up"
   expect schedule.order_list() == "loaf 32 4 4, loaf 31 4 5, loaf 30 4 6, flour 50 4 4"
   expect figures(schedule.rows["flour"]) == "4: 31 0 50 19"
   expect listing(schedule.rows["flour"][0].contributions) == "loaf 31"
+}
+
+test "a loose part has its stock, delivery, batches, lead time and closed days like any other" {
+  bill = Bill<Text>.new(edges_of("bike 2 wheel"), ["pump"])
+  supply = "batch 3 pump, lead 1 pump, have 1 pump, get 2 pump on -2"
+  request = request_of("{supply}, want 5 pump on 1, want 4 pump on 4, close 0, close 3")
+  schedule = bill.schedule(request)
+  expect figures(schedule.rows["pump"]) == "-2: 0 2 0 3, 1: 5 0 3 1, 4: 4 0 3 0"
+  expect schedule.order_list() == "pump 3 -1 1 late, pump 3 2 4"
+  expect bill.plan(request)["pump"].supply.planned == Quantity(9)
+}
+
+test "batches of a fraction are passed down by both edges, on the days that they start" {
+  edges = "bun 1/12 dough, dough 1/2 flour, dough 1/4 flour"
+  request =
+    "batch 2/3 dough, lead 1 dough, lead 2 flour, close 3, want 10 bun on 3, want 10 bun on 4"
+  schedule = schedule_of(edges, request)
+  expect figures(schedule.rows["dough"]) == "2: 5/6 0 4/3 0.5, 4: 5/6 0 2/3 1/3"
+  expect schedule.order_list()
+    == "flour 1 -1 1 late, flour 0.5 0 2, dough 4/3 1 2, bun 10 2 3, dough 2/3 2 4, bun 10 4 4"
+  expect planned(edges, request) == "bun 20, dough 2, flour 1.5"
+}
+
+test "the long rest of a batch covers the next day exactly" {
+  (share, rest) = long_shares()
+  schedule = schedule_of("a {share} s, b {rest} s", "batch 1 s, want 1 a on 5, want 1 b on 6")
+  expect figures(schedule.rows["s"]) == "5: {share} 0 1 {rest}, 6: {rest} 0 0 0"
+  expect schedule.order_list() == "a 1 5 5, s 1 5 5, b 1 6 6"
+}
+
+test "long shares that closed days bring together come to just one batch" {
+  (share, rest) = long_shares()
+  request = "batch 1 s, want 1 a on 5, want 1 b on 6, close 5, close 6"
+  schedule = schedule_of("a {share} s, b {rest} s", request)
+  expect figures(schedule.rows["s"]) == "4: 1 0 1 0"
+  expect listing(schedule.rows["s"][0].contributions) == "a {share}, b {rest}"
+  expect schedule.order_list() == "a 1 4 5, b 1 4 6, s 1 4 4"
 }

@@ -1,8 +1,9 @@
 // Times bills whose edges are short, but whose long totals meet at shared parts.
 
 import quantities { Bill, Edge, Quantity, Request }
-import ./support/timed_bills { Edges, check, time_year_of_yields, yields }
+import ./support/timed_bills { check, time_year_of_yields }
 import ./support/timing { exit_code, is_ever_within_limit, timed }
+import ./support/yields { Edges, yields }
 
 fn time_deep_yields(edges: Edges) -> Duration {
   bill = yields(levels: 12, width: 1_000, children: 10, edges)

@@ -6,6 +6,7 @@ import json
 import quantities { Bill, Edge, Quantity, Request }
 import random
 import ../test/support/amounts { over, rest_of }
+import ../test/support/yields { yields }
 
 data Pair { top: Nat, bottom: Nat }
 
@@ -124,4 +125,35 @@ test "long shares of a part that add up to one need just one batch" {
   expect line.supply.planned == Quantity(1) and line.supply.left_over == Quantity(0)
   row = bill.schedule(request).rows["s"][0]
   expect row.gross == Quantity(1) and row.ordered == Quantity(1) and row.left_over == Quantity(0)
+}
+
+test "a bill of yields is scheduled over many days, with stock, a delivery and closed days" {
+  bill = yields(levels: 4, width: 20, children: 5, :exact)
+  var request = Request<Int>()
+  for day in 0..140 {
+    for i in 0..20 {
+      request.add_demand_on(i, Quantity(1 + (i + 7 * day) % 50), day)
+    }
+
+    if day % 7 >= 5 { request.close_day(day) }
+  }
+
+  part = 3 * 20
+  request.set_batch_size(part, Quantity(5))
+  request.add_stock(part, Quantity(10_000))
+  request.add_delivery(part, Quantity(20_000), 70)
+
+  schedule = bill.schedule(request)
+  expect schedule.orders.size == 8_793 and not schedule.orders.any(order => order.is_late)
+  rows = schedule.rows[part].map(row => {
+    (gross, left_over) = (row.gross.to_fixed(6, :half_up), row.left_over.to_fixed(6, :half_up))
+    "{row.day}: {gross} {row.delivered} {row.ordered} {left_over}"
+  })
+
+  expect rows.size == 100
+  expect rows.has("0: 1829.531472 0 0 8170.468528")
+  expect rows.has("70: 4532.682506 20000 0 15470.133813")
+  expect rows.has("88: 17735.389007 0 17735 3.126268")
+  expect rows.has("137: 14008.103696 0 14010 2.885747")
+  expect bill.plan(request)[part].supply.planned == Quantity(620_865)
 }

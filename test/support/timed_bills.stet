@@ -1,29 +1,13 @@
-// The bills of yields that the scripts on long totals share, and the checks of their answers.
+// The year of yields that two scripts time, and how they check their answers.
 
-import quantities { Bill, Edge, Quantity, Request, Row }
+import quantities { Quantity, Request, Row }
 import ./timing { timed }
-
-// Whether each edge is the exact fraction, or is rounded up to four decimals.
-pub type Edges = exact | rounded
+import ./yields { Edges, yields }
 
 pub fn check(found: Str, expected: Str) {
   if found == expected { return }
   Log.line("found {found}, but expected {expected}")
   panic("an answer is wrong")
-}
-
-pub fn yields(levels: Size, width: Size, children: Size, kind: Edges) -> Bill<Int> {
-  var edges = List<Edge<Int>>()
-  for parent in 0..(levels - 1) * width {
-    for k in 0..children {
-      exact = Quantity(10_000, 8_000 + 37 * edges.size % 2_000)
-      quantity = if kind is :rounded { exact.round_up(Quantity(1, 10_000)) } else { exact }
-      child = (parent / width + 1) * width + (children * parent + k) % width
-      edges.push(Edge { parent, child, quantity })
-    }
-  }
-
-  Bill.new(edges)
 }
 
 fn rounded_figures(row: Row<Int>) -> Text {
