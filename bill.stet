@@ -5,7 +5,11 @@ part planning, scheduling, where_used, proofs/plan_is_met, proofs/scheduling, pr
 import ./calendar { Calendar }
 import ./days { ByDay }
 import ./edges { Edge, is_named, parents_first }
-import ./fraction { Fraction, same_product, same_sign, same_sum, total, whole }
+import ./exact_terms { is_product, value_or_zero }
+import ./fraction {
+  Fraction, are_valid, same_product, same_sign, same_sum, same_totals, same_value, term_grows,
+  total, total_of_equals, total_of_products, total_of_sums, total_of_zeros, whole,
+}
 import ./loops { is_loop, leads_on }
 import ./netting { Supply, does_no_harm, follows_rules, supply_for }
 import ./orders {
@@ -20,13 +24,7 @@ import ./rows {
   is_just_in_time, ordered_in, orders_as_one,
 }
 import ./sums { sum }
-import ./tally {
-  has_grown, is_product, is_total_of, stays_total, terms_of, total_of, value_or_zero,
-}
-import ./totals {
-  are_valid, same_totals, same_value, term_grows, total_of_equals, total_of_products, total_of_sums,
-  total_of_zeros,
-}
+import ./tally { has_grown, is_total_of, stays_total, terms_of, total_of }
 
 // For each part, `parents` has the parts that it goes straight into, and how much of it one unit of
 // each of those needs.

@@ -2,11 +2,11 @@
 // denominator. So the long gcds that find their common denominator needn't be done every day.
 
 import big { Nat }
+import ./exact_terms { is_sum, sum_grows }
 import ./factors { cancel, exact_quotient, is_alike, overlap }
 import ./fraction { Fraction }
 import ./quantity { Quantity }
 import ./running_total { RunningTotal, fewest_to_share, most_growth }
-import ./tally { is_sum, sum_grows }
 
 // It has a column for each of a day's terms, in their order.
 pub type CommonDenominator { bottom: Nat, columns: List<Column> }

@@ -1,5 +1,7 @@
 // Schoolbook fractions, which the package's claims are written in. Nothing here is compiled.
 
+part proofs/fraction_totals
+
 // The bottom is meant to be positive. A Fraction needn't be in lowest terms, so compare two of them
 // with `equals` and not with ==.
 pub spec data Fraction { top: Int, bottom: Int }
@@ -64,6 +66,12 @@ pub proof fn total_has_term(terms: [Fraction]) {
   claim total(terms).top >= 0 and (total(terms).top > 0) == any term in terms { term.top > 0 }
 
   if terms.size > 0 { total_has_term(terms[..terms.size - 1]) }
+}
+
+pub proof fn same_value(a: Fraction, b: Fraction, c: Fraction) {
+  require b.bottom > 0, a.equals(b), b.equals(c)
+
+  claim a.equals(c)
 }
 
 // Equal fractions can stand in for each other in a comparison.

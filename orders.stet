@@ -2,10 +2,11 @@
 
 import ./calendar { Calendar }
 import ./days { ByDay, LeadTime }
+import ./exact_terms { is_product }
 import ./fraction { Fraction }
 import ./quantity { Quantity }
 import ./rows { Row, is_earliest_first }
-import ./tally { has_grown, is_product, is_total_of, stays_total }
+import ./tally { has_grown, is_total_of, stays_total }
 
 pub data Order<Part> {
   part: Part,

@@ -3,12 +3,12 @@
 
 import ./calendar { Calendar }
 import ./days { ByDay, Day, LeadTime, add_on, has_grown_on, total_for }
-import ./fraction { same_sum }
+import ./exact_terms { value_or_zero }
+import ./fraction { same_sum, same_value }
 import ./netting { BatchSize }
 import ./quantities { ClosedDayOutOfRange, DayOutOfRange, EmptyBatch, LeadTimeOutOfRange }
 import ./quantity { Quantity }
-import ./tally { has_grown, value_or_zero }
-import ./totals { same_value }
+import ./tally { has_grown }
 
 pub type Request<Part: Key + Copy + Owned> {
   // Each part's demand on all days together.

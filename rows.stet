@@ -4,16 +4,16 @@ part proofs/row_totals
 
 import ./carrying { Need, Outcome, carry, is_covered }
 import ./days { ByDay }
+import ./exact_terms { is_sum, value_or_zero }
 import ./fraction {
-  Fraction, Whole, same_balance, same_order, same_sign, same_sum, total, total_has_term, whole,
+  Fraction, Whole, are_valid, same_balance, same_order, same_sign, same_sum, same_value, total,
+  total_has_term, whole,
 }
 import ./netting {
   BatchSize, Supply, does_no_harm, follows_rules, has_spare, is_least, supply_is_least,
 }
 import ./quantity { Quantity }
 import ./sums { sum_each }
-import ./tally { is_sum, value_or_zero }
-import ./totals { are_valid, same_value }
 
 // One part's demand on one day, where it comes from, and how it's met.
 pub data Row<Part: Key + Copy + Owned> {

@@ -2,12 +2,11 @@
 
 import big { bit_size }
 import ./common_denominator { CommonDenominator }
+import ./exact_terms { is_sum, sum_after, sum_grows, sum_of }
 import ./factors { long_bits }
-import ./fraction { same_sum }
+import ./fraction { same_sum, same_value }
 import ./quantity { Quantity }
 import ./running_total { RunningTotal, group_size, most_growth, reduce_together }
-import ./tally { is_sum, sum_after, sum_grows, sum_of }
-import ./totals { same_value }
 
 // Long terms are reduced just once, at the end. Short ones are added apart from them, where each is
 // quick to reduce.

@@ -1,15 +1,9 @@
-// Lemmas about totals of fractions. Nothing here is compiled.
+// Lemmas about how a total of fractions can be split up, reordered and scaled.
 
-import ./fraction { Fraction, same_sum, total, whole }
+part of fraction
 
 pub spec fn are_valid(terms: [Fraction]) -> Bool {
   every term in terms { term.bottom > 0 }
-}
-
-pub proof fn same_value(a: Fraction, b: Fraction, c: Fraction) {
-  require b.bottom > 0, a.equals(b), b.equals(c)
-
-  claim a.equals(c)
 }
 
 // Any one term can be added last.
