@@ -1,9 +1,10 @@
 // Carries what's left of a part from each day to the next, and orders what a day lacks.
+// sums.stet says how this fits in with the other code for long numbers.
 
 import ./fraction { Fraction, same_balance }
 import ./netting { BatchSize, is_least, same_spare }
 import ./quantity { Quantity }
-import ./running_total { RunningTotal, group_size, reduce_together }
+import ./running_total { RunningTotal, group_size, reduced_magnitudes }
 
 // What a part needs on one day, and what arrives then.
 pub data Need { gross: Quantity, delivered: Quantity }
@@ -35,7 +36,7 @@ pub fn carry(needs: [Need], stock: Quantity, batch: BatchSize?) -> List<Outcome>
   outcomes
 }
 
-// Takes the first day, and any after it whose long fractions are like what's carried into them.
+// Takes the first day, and any after it whose demand is about as long as what's carried into them.
 // What those leave over is only reduced at the end, when they can share a gcd.
 fn carry_together(needs: [Need], carried: Quantity, batch: BatchSize?) -> List<Outcome> {
   claim are_covered(needs, result, carried.value(), batch) and (result.size > 0 or needs.size == 0)
@@ -49,12 +50,12 @@ fn carry_together(needs: [Need], carried: Quantity, batch: BatchSize?) -> List<O
         and is_covered(needs[i], orders[i], held_before(i, left, carried), left[i].value(), batch)
     }
 
-    if at > 0 and (not held.is_like(need.gross) or held.has_canceled_out()) { break }
+    if at > 0 and (not held.is_about_as_long_as(need.gross) or held.has_canceled_out()) { break }
     orders.push(meet(need, edit held, batch))
     left.push(held)
   }
 
-  left_over = reduce_together(left)
+  left_over = reduced_magnitudes(left)
   prove every i in 0..orders.size {
     before = if i == 0 { carried.value() } else { left_over[i - 1].value() }
     is_covered(needs[i], orders[i], before, left_over[i].value(), batch)
@@ -97,8 +98,8 @@ fn top_up(edit held: RunningTotal, batch: BatchSize?) -> Quantity {
   claim is_least(result.value(), held.value(), batch)
 
   if held.sign() >= 0 { return Quantity(0) }
-  size = batch else return replace(edit held, RunningTotal(Quantity(0))).reduced()
-  ordered = held.round_up(size)
+  size = batch else return replace(edit held, RunningTotal(Quantity(0))).reduced_magnitude()
+  ordered = held.rounded_up_magnitude(size)
   held.add(ordered)
   proof leaves_less_than_batch(balance, ordered.value(), held.value(), size.value())
   ordered

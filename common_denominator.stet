@@ -1,9 +1,10 @@
 // From one day to the next, each of a part's parents tends to need a fraction with much the same
 // denominator. So the long gcds that find their common denominator needn't be done every day.
+// sums.stet says how this fits in with the other code for long numbers.
 
 import big { Nat }
 import ./exact_terms { is_sum, sum_grows }
-import ./factors { cancel, exact_quotient, is_alike, overlap }
+import ./factors { are_similarly_long, cancel, exact_quotient, overlap }
 import ./fraction { Fraction }
 import ./quantity { Quantity }
 import ./running_total { RunningTotal, fewest_to_share, most_growth }
@@ -20,18 +21,17 @@ data Column { bottom: Nat, scale: Nat }
 
 // Finds one for the days that are like a typical one. Returns none if it wouldn't save time.
 pub fn CommonDenominator.find(days: [List<Quantity>]) -> CommonDenominator? {
-  shapes = days.map(terms => (terms.size, terms.first()?.denominator.bit_length() else 0))
-  typical = try shapes.find(try shapes.sorted().get(days.size / 2))
+  typical = try typical_day(days)
   var bottoms = days[typical].map(term => term.denominator)
-  if bottoms.size < 2 or days.count(terms => is_like(terms, bottoms)) < fewest_to_share {
+  if bottoms.size < 2 or days.count(terms => has_lengths_of(terms, bottoms)) < fewest_to_share {
     return none
   }
 
   for terms in days {
-    if not is_like(terms, bottoms) { continue }
+    if not has_lengths_of(terms, bottoms) { continue }
     for at, term in terms {
       bottoms[at] = common_multiple(bottoms[at], term.denominator)
-      if not is_alike(bottoms[at], term.denominator) { return none }
+      if not are_similarly_long(bottoms[at], term.denominator) { return none }
     }
   }
 
@@ -62,7 +62,7 @@ pub fn CommonDenominator.total_of(self, terms: [Quantity]) -> RunningTotal? {
     invariant is_sum(@fraction_of(top), terms[..at])
 
     column = @columns[at]
-    if not is_alike(column.bottom, term.denominator) { return none }
+    if not are_similarly_long(column.bottom, term.denominator) { return none }
     scale = (try exact_quotient(column.bottom, term.denominator)).mul(column.scale)
     spec before = @fraction_of(top)
     top = top.add(term.numerator.mul(scale))
@@ -76,10 +76,22 @@ spec fn CommonDenominator.fraction_of(self, top: Nat) -> Fraction {
   Fraction { top: top.value(), bottom: @bottom.value() }
 }
 
-fn is_like(terms: [Quantity], bottoms: [Nat]) -> Bool {
+// Returns the position of the median day, by its number of terms and then by the length of its
+// first denominator. That's a cheap guess at which parents it has, and if most days agree on both,
+// the median is one of them. The fullest day wouldn't do, since a parent that only orders now and
+// then would leave all of the other days out.
+fn typical_day(days: [List<Quantity>]) -> Int? {
+  claim if result is some(at) { 0 <= at < days.size }
+
+  sizes = days.map(terms => (terms.size, terms.first()?.denominator.bit_length() else 0))
+  sizes.find(try sizes.sorted().get(days.size / 2))
+}
+
+// Whether there's one term for each of these denominators, with one of about the same length.
+fn has_lengths_of(terms: [Quantity], bottoms: [Nat]) -> Bool {
   if terms.size != bottoms.size { return false }
   for at, term in terms {
-    if not is_alike(term.denominator, bottoms[at]) { return false }
+    if not are_similarly_long(term.denominator, bottoms[at]) { return false }
   }
 
   true

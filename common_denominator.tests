@@ -16,7 +16,7 @@ test "days that are alike are added over one denominator, and an odd day is left
   odd = List.filled(each(2, 5), over_powers_of([7]))
   common = CommonDenominator.find(alike + [odd]) else panic("most of the days are alike")
   for terms in alike {
-    expect common.total_of(terms)?.reduced() == terms[0].add(terms[1])
+    expect common.total_of(terms)?.reduced_magnitude() == terms[0].add(terms[1])
   }
 
   expect common.total_of(odd) is none and common.total_of(alike[0][..1]) is none

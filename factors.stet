@@ -1,5 +1,6 @@
 // Finds and cancels common factors. A gcd of two long numbers takes as long as a dozen of their
 // products, so this does without one where it can.
+// sums.stet says how this fits in with the other code for long numbers.
 
 import big { Nat, power }
 import ./fraction { Fraction }
@@ -12,7 +13,7 @@ import ./lowest_terms {
 pub const long_bits = 512
 
 // Whether both numbers are long, and neither is much longer than the other.
-pub fn is_alike(a: Nat, b: Nat) -> Bool {
+pub fn are_similarly_long(a: Nat, b: Nat) -> Bool {
   shorter = min(a.bit_length(), b.bit_length())
   shorter >= long_bits and 2 * max(a.bit_length(), b.bit_length()) <= 3 * shorter
 }
@@ -116,8 +117,12 @@ pub spec fn over(top: Nat, bottom: Nat) -> Fraction {
   Fraction { top: top.value(), bottom: bottom.value() }
 }
 
-// Finds what cancels from a long decimal by trying just a few twos and fives. Returns none if
-// those weren't enough.
+// Twelve twos and twelve fives. Few tops have more: about one random number in 8,000 does. And with
+// a decimal's `rest`, these still fit in two words, so a gcd with them takes about one pass.
+const tens_to_try = 1_000_000_000_000
+
+// Finds what cancels from a long decimal by trying just a few twos and fives. It tries one more ten
+// than its limit, and returns none if that cancels too, since then there may be more.
 fn decimal_factor(top: Nat, bottom: Nat, tens: Tens) -> Nat? {
   spec given = over(top, bottom)
 
@@ -125,12 +130,12 @@ fn decimal_factor(top: Nat, bottom: Nat, tens: Tens) -> Nat? {
 
   claim if is_library_gcd_right() and result is some(found) { is_combination(found.value(), given) }
 
-  limit = tens.rest.mul(Nat.from_u64(1_000_000_000_000))
+  limit = tens.rest.mul(Nat.from_u64(tens_to_try))
   common = gcd_of(top, gcd_of(bottom, Nat.from_u64(10).mul(limit)))
   spare = try exact_quotient(limit, common)
   proof if is_library_gcd_right() {
     multiple = limit.value() * power(5, tens.fives) * power(2, tens.twos)
-    by_weights(multiple, given, 0, 1_000_000_000_000)
+    by_weights(multiple, given, 0, tens_to_try)
     tens_run_out(given, limit.value(), tens.twos, tens.fives, common.value(), spare.value())
   }
 

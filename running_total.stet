@@ -1,9 +1,10 @@
 // A total that puts off being reduced to lowest terms. Where long fractions meet, that's by far the
 // slowest part of adding them, and this way it's done once for all of them.
+// sums.stet says how this fits in with the other code for long numbers.
 
 import big { Integer, Nat }
 import ./factors {
-  common_factor, common_factors, exact_quotient, gcd_of, is_alike, long_bits, overlap,
+  are_similarly_long, common_factor, common_factors, exact_quotient, gcd_of, long_bits, overlap,
 }
 import ./fraction { Fraction }
 import ./lowest_terms {
@@ -83,7 +84,7 @@ pub fn RunningTotal.sign(self) -> Int {
 }
 
 // Rounds up the total without its sign, which takes no long gcd.
-internal fn RunningTotal.round_up(self, step: Quantity) -> Quantity {
+internal fn RunningTotal.rounded_up_magnitude(self, step: Quantity) -> Quantity {
   proved require step.value().top > 0
 
   claim result.value().is_rounded_up(@magnitude(), step.value())
@@ -92,7 +93,9 @@ internal fn RunningTotal.round_up(self, step: Quantity) -> Quantity {
 }
 
 // Whether its denominator is long, and this term's is about as long.
-pub fn RunningTotal.is_like(self, term: Quantity) -> Bool { is_alike(@bottom, term.denominator) }
+pub fn RunningTotal.is_about_as_long_as(self, term: Quantity) -> Bool {
+  are_similarly_long(@bottom, term.denominator)
+}
 
 // Whether reducing it would take a gcd of numbers that have more bits than this.
 pub fn RunningTotal.has_put_off(self, bits: Int) -> Bool { @bound.bit_length() > bits }
@@ -112,48 +115,48 @@ pub fn RunningTotal.has_canceled_out(self) -> Bool {
 }
 
 // Returns the total in lowest terms, without its sign.
-pub fn RunningTotal.reduced(self) -> Quantity {
+pub fn RunningTotal.reduced_magnitude(self) -> Quantity {
   claim result.value().equals(@magnitude())
 
   // The sign makes no difference to what cancels.
   proof if is_library_gcd_right() { either_sign(@bound.value(), @value(), @magnitude()) }
   if @bound.to_u64() == 1 { return reduced_by(copy @top.magnitude, copy @bottom, @bound) }
-  @reduced_given(@bound, common_factor(@top.magnitude, @bound))
+  @reduced_magnitude_given(@bound, common_factor(@top.magnitude, @bound))
 }
 
-// Reduces several totals. Those that have much the same long denominator share one gcd.
-pub fn reduce_together(totals: [RunningTotal]) -> List<Quantity> {
+// Returns each `reduced_magnitude`. Totals with much the same long denominator share one gcd.
+pub fn reduced_magnitudes(totals: [RunningTotal]) -> List<Quantity> {
   claim result.size == totals.size
   claim every i, total in totals { result[i].value().equals(total.magnitude()) }
 
-  if totals.size < fewest_to_share { return reduce_each(totals) }
+  if totals.size < fewest_to_share { return magnitudes_one_by_one(totals) }
   longest = totals.max_by(total => total.bottom.bit_length()) else panic("there are several")
-  reduce_sharing(totals, longest.bottom)
+  magnitudes_sharing(totals, longest.bottom)
 }
 
-fn reduce_sharing(totals: [RunningTotal], bottom: Nat) -> List<Quantity> {
+fn magnitudes_sharing(totals: [RunningTotal], bottom: Nat) -> List<Quantity> {
   claim result.size == totals.size
   claim every i, total in totals { result[i].value().equals(total.magnitude()) }
 
   // A zero holds the place of one that doesn't join in, and costs the others nothing.
   tops = totals.map(total => total.top_to_share(bottom))
-  if tops.count(top => not top.is_zero()) < fewest_to_share { return reduce_each(totals) }
+  if tops.count(top => not top.is_zero()) < fewest_to_share { return magnitudes_one_by_one(totals) }
   factors = common_factors(tops, bottom)
   List.filled_by(totals.size, i => {
     if tops[i].is_zero() {
-      totals[i].reduced()
+      totals[i].reduced_magnitude()
     } else {
-      totals[i].reduced_given(bottom, factors[i])
+      totals[i].reduced_magnitude_given(bottom, factors[i])
     }
   })
 }
 
-fn reduce_each(totals: [RunningTotal]) -> List<Quantity> {
+fn magnitudes_one_by_one(totals: [RunningTotal]) -> List<Quantity> {
   claim result.size == totals.size
   claim every i, total in totals { result[i].value().equals(total.magnitude()) }
 
   var reduced = List<Quantity>()
-  for total in totals { reduced.push(total.reduced()) }
+  for total in totals { reduced.push(total.reduced_magnitude()) }
   reduced
 }
 
@@ -162,14 +165,14 @@ fn RunningTotal.top_to_share(self, bottom: Nat) -> Nat {
   claim result.value() == 0
     or (result.value() == @magnitude().top and is_combination(bottom.value(), @value()))
 
-  if not is_alike(@bound, bottom) { return Nat.zero() }
+  if not are_similarly_long(@bound, bottom) { return Nat.zero() }
   times = exact_quotient(bottom, @bottom) else return Nat.zero()
   proof by_weights(bottom.value(), @value(), 0, times.value())
   @top.magnitude
 }
 
 // Reduces it, given a bound and what that shares with the top.
-fn RunningTotal.reduced_given(self, bound: Nat, in_top: Nat) -> Quantity {
+fn RunningTotal.reduced_magnitude_given(self, bound: Nat, in_top: Nat) -> Quantity {
   proved require if is_library_gcd_right() {
     is_combination(bound.value(), @value())
       and is_combination(in_top.value(), Fraction { top: @magnitude().top, bottom: bound.value() })

@@ -10,13 +10,13 @@ test "a running total comes to what plain addition does" (seed: Int) {
     term = made_of(factors, chance, edit rng)
     plain = plain.add(term)
     running.add(term)
-    expect running.reduced() == plain
+    expect running.reduced_magnitude() == plain
   }
 
   // With this last term, the whole denominator cancels.
   whole = plain.round_up(Quantity(1))
   running.add(whole.checked_sub(plain) else panic("it was rounded up"))
-  expect running.reduced() == whole
+  expect running.reduced_magnitude() == whole
 }
 
 test "totals that are reduced together come to what they do alone" (seed: Int) {
@@ -29,7 +29,7 @@ test "totals that are reduced together come to what they do alone" (seed: Int) {
     totals.push(running)
   }
 
-  expect reduce_together(totals) == totals.map(total => total.reduced())
+  expect reduced_magnitudes(totals) == totals.map(total => total.reduced_magnitude())
 }
 
 test "long terms are seen to have canceled out only once they have" {

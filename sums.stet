@@ -1,4 +1,17 @@
-// Adds up what a part's parents need of it.
+// Adds up what a part's parents need of it. This is also the way into the code for long numbers.
+//
+// A Quantity is always in lowest terms, which takes a gcd after each step. That's quick if either
+// number is short, but a gcd of two long numbers takes far longer than the step itself. So these
+// files give the same answers as Quantity's own arithmetic, with fewer long gcds:
+// - Long numbers meet in two jobs: adding up a part's demand, which is here, and carrying what's
+//   left of it from day to day, which is in carrying.stet.
+// - Both jobs use the RunningTotal of running_total.stet, which is only reduced at the end. The
+//   totals of many days can then share one gcd.
+// - common_denominator.stet speeds up this file's sums, when many days have much the same terms.
+// - factors.stet is beneath them all, and beneath Quantity. It has the gcds of whole numbers.
+//
+// A test of a number's length only chooses a route, so changing one can change the speed but not
+// an answer. test/gcds_per_row.stet limits the gcds that are left.
 
 import big { bit_size }
 import ./common_denominator { CommonDenominator }
@@ -6,7 +19,7 @@ import ./exact_terms { is_sum, sum_after, sum_grows, sum_of }
 import ./factors { long_bits }
 import ./fraction { same_sum, same_value }
 import ./quantity { Quantity }
-import ./running_total { RunningTotal, group_size, most_growth, reduce_together }
+import ./running_total { RunningTotal, group_size, most_growth, reduced_magnitudes }
 
 // Long terms are reduced just once, at the end. Short ones are added apart from them, where each is
 // quick to reduce.
@@ -16,7 +29,7 @@ pub fn sum(terms: [Quantity]) -> Quantity {
   if terms.count(is_long) < 2 { return added_in_turn(terms) }
   long = long_terms(terms)
   running = running_total_of(long)
-  long_sum = running.reduced()
+  long_sum = running.reduced_magnitude()
   proof same_value(long_sum.value(), running.value(), sum_of(long))
   with_short_terms(long_sum, terms)
 }
@@ -40,7 +53,7 @@ fn sum_together(days: [List<Quantity>]) -> List<Quantity> {
   long = days.map(terms => long_terms(terms))
   common = CommonDenominator.find(long)
   running = long.map(terms => common?.total_of(terms) else running_total_of(terms))
-  long_sums = reduce_together(running)
+  long_sums = reduced_magnitudes(running)
   prove every at, each in long_sums { is_sum(each.value(), long[at]) } by {
     same_value(each.value(), running[at].value(), sum_of(long[at]))
   }
@@ -101,7 +114,9 @@ fn running_total_of(terms: [Quantity]) -> RunningTotal {
 
     // Terms that cancel each other would otherwise pile up a denominator that none of them needs.
     is_too_long = so_far.has_put_off(most_growth * term.denominator.bit_length())
-    if is_too_long or so_far.has_canceled_out() { so_far = RunningTotal(so_far.reduced()) }
+    if is_too_long or so_far.has_canceled_out() {
+      so_far = RunningTotal(so_far.reduced_magnitude())
+    }
 
     spec before = so_far.value()
     so_far.add(term)
