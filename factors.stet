@@ -6,7 +6,7 @@ import big { Nat, power }
 import ./fraction { Fraction }
 import ./lowest_terms {
   by_weights, combination_cancels, combine, combines_through, gcd, gcd_is_combination,
-  is_combination, is_library_gcd_right, tens_run_out,
+  is_combination, is_library_gcd_right, lowest_has_one, sum_has_combination, tens_run_out,
 }
 
 // The library's gcd is quick enough for a number of fewer bits than this.
@@ -182,13 +182,39 @@ pub spec fn Overlap.only(self) -> Fraction {
   Fraction { top: @only_left.value(), bottom: @only_right.value() }
 }
 
-pub fn overlap(left: Nat, right: Nat) -> Overlap {
-  claim left.value() == result.only_left.value() * result.shared.value()
-  claim right.value() == result.only_right.value() * result.shared.value()
-  claim result.only_right.value() > 0
-  claim if is_library_gcd_right() { is_combination(1, result.only()) }
+// The fraction that has this top over the lowest common denominator.
+pub spec fn Overlap.fraction_of(self, top: Int) -> Fraction {
+  Fraction { top, bottom: @shared.value() * @only_left.value() * @only_right.value() }
+}
 
-  // This is the gcd's first step, and its quotient saves dividing the longer number again.
+// Whether it's the overlap of these two denominators, and leaves them nothing more in common.
+pub spec fn Overlap.is_of(self, left: Int, right: Int) -> Bool {
+  left == @only_left.value() * @shared.value()
+    and right == @only_right.value() * @shared.value()
+    and @only_right.value() > 0
+    and if is_library_gcd_right() { is_combination(1, @only()) }
+}
+
+// It takes one of two routes to the same answer, for speed. Dividing first saves a pass over a long
+// number, but would make adding short fractions up to a third slower.
+pub inline fn overlap(left: Nat, right: Nat) -> Overlap {
+  claim result.is_of(left.value(), right.value())
+
+  if right.is_zero() { panic("a denominator isn't zero") }
+  if right.to_u64() != 1 and left.bit_length() >= long_bits {
+    return overlap_by_dividing_first(left, right)
+  }
+
+  shared = gcd_of(left, right)
+  both = Overlap { only_left: cancel(left, shared), only_right: cancel(right, shared), shared }
+  proof nothing_more_is_shared(both, left.value(), right.value())
+  both
+}
+
+// Takes the gcd's first step itself, since that quotient saves dividing `left` again.
+fn overlap_by_dividing_first(left: Nat, right: Nat) -> Overlap {
+  claim result.is_of(left.value(), right.value())
+
   division = left.div_rem(right) else panic("a denominator isn't zero")
   if division.remainder.is_zero() {
     return Overlap { shared: right, only_left: division.quotient, only_right: Nat.from_u64(1) }
@@ -196,27 +222,55 @@ pub fn overlap(left: Nat, right: Nat) -> Overlap {
 
   shared = gcd_of(right, division.remainder)
   only_right = cancel(right, shared)
-  rest = cancel(division.remainder, shared)
   only_left = if shared.bit_length() < long_bits {
     cancel(left, shared)
   } else {
-    division.quotient.mul(only_right).add(rest)
+    division.quotient.mul(only_right).add(cancel(division.remainder, shared))
   }
 
-  proof if is_library_gcd_right() {
-    step = Fraction { top: only_right.value(), bottom: rest.value() }
-    only = Fraction { top: only_left.value(), bottom: only_right.value() }
-    combination_cancels(
-      shared.value(),
-      Fraction { top: right.value(), bottom: division.remainder.value() },
-      step,
-    )
-    by_weights(step.top, only, 0, 1)
-    by_weights(step.bottom, only, 1, -division.quotient.value())
-    combines_through(1, step.top, step.bottom, only)
+  both = Overlap { shared, only_left, only_right }
+  proof {
+    given = over(left, right)
+    by_weights(right.value(), given, 0, 1)
+    by_weights(division.remainder.value(), given, 1, -division.quotient.value())
+    if is_library_gcd_right() {
+      combines_through(both.shared.value(), right.value(), division.remainder.value(), given)
+    }
+
+    nothing_more_is_shared(both, left.value(), right.value())
   }
 
-  Overlap { shared, only_left, only_right }
+  both
+}
+
+// Two fractions add up over the overlap of their bottoms. If the term is in lowest terms, no more
+// can cancel from the sum than `bound`, which is what could from `a`, times what the bottoms share.
+pub proof fn adds_over(both: Overlap, a: Fraction, bound: Int, term: Fraction, sum: Fraction) {
+  require both.is_of(a.bottom, term.bottom), sum.bottom == a.bottom * both.only().bottom
+  require sum.top == a.top * both.only().bottom + term.top * both.only().top
+
+  claim sum.equals(a.plus(term))
+  claim if is_library_gcd_right() and is_combination(bound, a) and is_combination(1, term) {
+    is_combination(bound * both.shared.value(), sum)
+  }
+
+  if is_library_gcd_right() and is_combination(bound, a) and is_combination(1, term) {
+    sum_has_combination(a, bound, term, both.shared.value(), both.only(), sum)
+  }
+}
+
+proof fn nothing_more_is_shared(both: Overlap, left: Int, right: Int) {
+  spec shared = both.shared.value()
+  spec given = Fraction { top: left, bottom: right }
+
+  require shared > 0, right > 0
+  require left == both.only().top * shared, right == both.only().bottom * shared
+  require if is_library_gcd_right() { is_combination(shared, given) }
+
+  claim both.is_of(left, right)
+
+  combination_cancels(shared, given, both.only())
+  lowest_has_one(both.only())
 }
 
 pub fn gcd_of(a: Nat, b: Nat) -> Nat {

@@ -37,3 +37,14 @@ test "tops that are taken together each cancel just what the gcd would" (seed: I
 
   expect common_factors(tops, bottom) == tops.map(top => top.gcd(bottom))
 }
+
+test "both routes to an overlap leave just what the gcd would" (seed: Int) {
+  var rng = random.new(seed)
+  factors = random_factors(edit rng)
+  left = product_of(factors, each(0.0, 0.2, 0.9), edit rng)
+  right = product_of(factors, each(0.0, 0.2, 0.9), edit rng)
+  both = overlap(left, right)
+  expect both.shared == left.gcd(right)
+  expect both.only_left.mul(both.shared) == left and both.only_right.mul(both.shared) == right
+  expect overlap_by_dividing_first(left, right) == both
+}

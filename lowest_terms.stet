@@ -31,15 +31,6 @@ pub spec fn is_lowest(fraction: Fraction) -> Bool {
   gcd(fraction.top, fraction.bottom) == 1
 }
 
-// Dividing by the gcd leaves no common factor.
-pub proof fn cancels_fully(left: Fraction, common: Int) {
-  require left.top >= 0, left.bottom > 0, common > 0
-
-  claim if gcd(left.top * common, left.bottom * common) == common { is_lowest(left) }
-
-  gcd_scales(left.top, left.bottom, common)
-}
-
 pub proof fn lowest_is_unique(a: Fraction, b: Fraction) {
   require a.top >= 0, a.bottom > 0, b.top >= 0, b.bottom > 0
 

@@ -5,11 +5,11 @@ part quantity_text
 
 import big { Nat }
 import system
-import ./factors { cancel, common_factor, gcd_of }
+import ./factors { Overlap, adds_over, cancel, common_factor, overlap }
 import ./fraction { Fraction, Whole, whole }
 import ./lowest_terms {
-  cancels_fully, combination_cancels, cross_cancels, is_combination, is_library_gcd_right,
-  is_lowest, lowest_is_unique, only_shared_cancels, stays_lowest,
+  combination_cancels, cross_cancels, either_sign, is_combination, is_library_gcd_right, is_lowest,
+  lowest_has_one, lowest_is_unique, stays_lowest,
 }
 import ./notation { amount_of, decimal_of, exponent_of, scale_of }
 
@@ -98,8 +98,9 @@ pub fn Quantity.add(self, other: Quantity) -> Quantity {
   // total.
   if other.is_zero() { return self }
   if @is_zero() { return other }
-  both = align(self, other)
-  both.quantity_of(both.left.add(both.right))
+  both = overlap(@denominator, other.denominator)
+  proof only_shared_cancels(self, other, both)
+  reduced_over(@numerator.mul(both.only_right).add(other.numerator.mul(both.only_left)), both)
 }
 
 // Returns none if the other is larger.
@@ -109,8 +110,10 @@ pub fn Quantity.checked_sub(self, other: Quantity) -> Quantity? {
 
   if other.is_zero() { return self }
   if self == other { return Quantity(0) }
-  both = align(self, other)
-  both.quantity_of(try both.left.checked_sub(both.right))
+  both = overlap(@denominator, other.denominator)
+  proof only_shared_cancels(self, other, both)
+  rest = try @numerator.mul(both.only_right).checked_sub(other.numerator.mul(both.only_left))
+  reduced_over(rest, both)
 }
 
 pub fn Quantity.mul(self, other: Quantity) -> Quantity {
@@ -181,58 +184,42 @@ fn ceil_div(number: Nat, divisor: Nat) -> Nat {
   }
 }
 
-// Two quantities over their lowest common denominator, which is `shared` times `unshared`. Only
-// `shared`, the gcd of their denominators, can cancel against their sum or their difference. So
-// if either quantity is short, there's no need for a slow gcd of two long numbers.
-type Aligned { left: Nat, right: Nat, shared: Nat, unshared: Nat }
+// Puts a sum or a difference over the lowest common denominator, in lowest terms. Only what the two
+// denominators share can cancel. So if either is short, there's no slow gcd of two long numbers.
+fn reduced_over(take numerator: Nat, both: Overlap) -> Quantity {
+  spec given = both.fraction_of((old numerator).value())
 
-spec fn Aligned.fraction_of(self, top: Int) -> Fraction {
-  Fraction { top, bottom: @shared.value() * @unshared.value() }
+  proved require both.shared.value() > 0 and both.only().top > 0 and both.only().bottom > 0
+  proved require if is_library_gcd_right() { is_combination(both.shared.value(), given) }
+
+  claim result.value().equals(given)
+
+  part = reduced(numerator, both.shared)
+  unshared = both.only_left.mul(both.only_right)
+  proof stays_lowest(given, both.shared.value(), unshared.value(), part.value())
+  Quantity { numerator: part.numerator, denominator: part.denominator.mul(unshared) }
 }
 
-spec fn Aligned.cancels_only_shared(self, top: Int) -> Bool {
-  if is_library_gcd_right() and top >= 0 { is_lowest(Fraction { top, bottom: @unshared.value() }) }
-}
+proof fn only_shared_cancels(a: Quantity, b: Quantity, both: Overlap) {
+  spec shared = both.shared.value()
+  spec left = a.value().top * both.only().bottom
+  spec right = b.value().top * both.only().top
 
-fn align(a: Quantity, b: Quantity) -> Aligned {
-  claim result.shared.value() > 0 and result.unshared.value() > 0
-  claim result.fraction_of(result.left.value()).equals(a.value())
-  claim result.fraction_of(result.right.value()).equals(b.value())
-  claim result.cancels_only_shared(result.left.value() + result.right.value())
-  claim result.cancels_only_shared(result.left.value() - result.right.value())
+  require both.is_of(a.value().bottom, b.value().bottom)
 
-  shared = gcd_of(a.denominator, b.denominator)
-  only_a = cancel(a.denominator, shared)
-  only_b = cancel(b.denominator, shared)
-  proof {
-    only = Fraction { top: only_a.value(), bottom: only_b.value() }
-    cancels_fully(only, shared.value())
-    only_shared_cancels(a.value(), b.value(), shared.value(), only, 1)
-    only_shared_cancels(a.value(), b.value(), shared.value(), only, -1)
+  claim if is_library_gcd_right() {
+    is_combination(shared, both.fraction_of(left + right))
+      and is_combination(shared, both.fraction_of(left - right))
   }
 
-  Aligned {
-    left: a.numerator.mul(only_b),
-    right: b.numerator.mul(only_a),
-    shared,
-    unshared: only_a.mul(only_b),
+  if is_library_gcd_right() {
+    negated = Fraction { top: -b.value().top, bottom: b.value().bottom }
+    lowest_has_one(a.value())
+    lowest_has_one(b.value())
+    either_sign(1, b.value(), negated)
+    adds_over(both, a.value(), 1, b.value(), both.fraction_of(left + right))
+    adds_over(both, a.value(), 1, negated, both.fraction_of(left - right))
   }
-}
-
-// Puts a sum or a difference of the two numerators over the common denominator, in lowest terms.
-fn Aligned.quantity_of(self, numerator: Nat) -> Quantity {
-  proved require @shared.value() > 0 and @unshared.value() > 0
-  proved require @cancels_only_shared(numerator.value())
-
-  claim result.value().equals(@fraction_of(numerator.value()))
-
-  part = reduced(numerator, @shared)
-  proof stays_lowest(
-    Fraction { top: numerator.value(), bottom: @shared.value() },
-    part.value(),
-    @unshared.value(),
-  )
-  Quantity { numerator: part.numerator, denominator: part.denominator.mul(@unshared) }
 }
 
 // Puts a fraction in lowest terms.

@@ -4,12 +4,12 @@
 
 import big { Integer, Nat }
 import ./factors {
-  are_similarly_long, common_factor, common_factors, exact_quotient, gcd_of, long_bits, overlap,
+  adds_over, are_similarly_long, common_factor, common_factors, exact_quotient, gcd_of, long_bits,
+  overlap,
 }
 import ./fraction { Fraction }
 import ./lowest_terms {
   by_weights, combines_through, either_sign, is_combination, is_library_gcd_right, lowest_has_one,
-  sum_has_combination,
 }
 import ./quantity { Quantity, reduced_by, rounded_up }
 
@@ -215,12 +215,12 @@ fn RunningTotal.with_term(self, term: Quantity, is_negative: Bool) -> RunningTot
   proof {
     sum = Fraction { top: top.value(), bottom: bottom.value() }
     prove sum.top == @value().top * both.only().bottom + signed.top * both.only().top
+    adds_over(both, @value(), @bound.value(), signed, sum)
     by_weights(sum.bottom, sum, 0, 1)
     if is_library_gcd_right() {
       // The term has nothing to cancel, whatever its sign.
       lowest_has_one(term.value())
       either_sign(1, term.value(), signed)
-      sum_has_combination(@value(), @bound.value(), signed, both.shared.value(), both.only(), sum)
     }
   }
 

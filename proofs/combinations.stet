@@ -98,6 +98,26 @@ pub proof fn sum_has_combination(
   combine(bound * shared, sum, bound * shared * q * q, for_q, shared * p * p, bound * for_p)
 }
 
+// If only `shared` can cancel from a fraction, it's enough to reduce the top against that, which
+// gives `part`.
+pub proof fn stays_lowest(of: Fraction, shared: Int, unshared: Int, part: Fraction) {
+  spec before = Fraction { top: of.top, bottom: shared }
+  spec after = Fraction { top: part.top, bottom: part.bottom * unshared }
+
+  require shared > 0, unshared > 0, of.bottom == shared * unshared
+  require part.top >= 0, part.bottom > 0, part.equals(before)
+
+  claim if is_lowest(part) and is_combination(shared, of) { is_lowest(after) }
+
+  if is_lowest(part) and is_combination(shared, of) {
+    common = canceled(before, part)
+    weights = weights_of(part.top, part.bottom)
+    by_weights(of.top, of, 1, 0)
+    combine(common, of, of.top, weights.first, shared, weights.second)
+    combination_cancels(common, of, after)
+  }
+}
+
 // Take a bottom that has only twos and fives besides what's in `limit`. If one more ten than that
 // finds no more to cancel, then no number of them would.
 pub proof fn tens_run_out(

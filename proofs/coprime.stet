@@ -1,4 +1,4 @@
-// Why a sum or a product can be put in lowest terms without a gcd of the whole result.
+// Why a product can be put in lowest terms without a gcd of the whole result.
 
 part of lowest_terms
 
@@ -29,59 +29,6 @@ pub proof fn cross_cancels(a: Fraction, b: Fraction, first: Fraction, second: Fr
     flips(second.top, bottom)
     product_is_coprime(bottom, first.top, second.top)
     flips(bottom, first.top * second.top)
-  }
-}
-
-// `only` has what's left of the two denominators without their gcd, `shared`. None of that can
-// cancel against the sum, where `sign` is 1, or against the difference, where it's -1.
-pub proof fn only_shared_cancels(a: Fraction, b: Fraction, shared: Int, only: Fraction, sign: Int) {
-  spec top = a.top * only.bottom + sign * b.top * only.top
-
-  require a.top >= 0, b.top >= 0, shared > 0, only.top > 0, only.bottom > 0, sign == 1 or sign == -1
-  require a.bottom == only.top * shared, b.bottom == only.bottom * shared
-
-  claim if is_lowest(a) and is_lowest(b) and is_lowest(only) and top >= 0 {
-    is_lowest(Fraction { top, bottom: only.top * only.bottom })
-  }
-
-  if is_lowest(a) and is_lowest(b) and is_lowest(only) and top >= 0 {
-    // Modulo a's own factor, `top` is `a.top * only.bottom`, which is coprime to it.
-    factors_are_coprime(a.top, 1, only.top, shared)
-    flips(a.top, only.top)
-    product_is_coprime(only.top, a.top, only.bottom)
-    left = weights_of(only.top, a.top * only.bottom)
-    coprime_by_weights(top, only.top, left.second, left.first - sign * b.top * left.second)
-
-    // The same goes for b's own factor.
-    factors_are_coprime(b.top, 1, only.bottom, shared)
-    flips(b.top, only.bottom)
-    flips(only.top, only.bottom)
-    product_is_coprime(only.bottom, b.top, only.top)
-    right = weights_of(only.bottom, b.top * only.top)
-    coprime_by_weights(
-      top,
-      only.bottom,
-      sign * right.second,
-      right.first - sign * a.top * right.second,
-    )
-
-    // So it's coprime to both together.
-    product_is_coprime(top, only.top, only.bottom)
-  }
-}
-
-// A reduced fraction stays in lowest terms when it's divided by what had nothing to cancel before.
-pub proof fn stays_lowest(before: Fraction, after: Fraction, divisor: Int) {
-  require before.top >= 0, before.bottom > 0, after.top >= 0, after.bottom > 0, divisor > 0
-  require after.equals(before)
-
-  claim if is_lowest(after) and is_lowest(Fraction { top: before.top, bottom: divisor }) {
-    is_lowest(Fraction { top: after.top, bottom: after.bottom * divisor })
-  }
-
-  if is_lowest(after) and is_lowest(Fraction { top: before.top, bottom: divisor }) {
-    factors_are_coprime(after.top, canceled(before, after), divisor, 1)
-    product_is_coprime(after.top, after.bottom, divisor)
   }
 }
 
