@@ -21,6 +21,7 @@ data Column { bottom: Nat, scale: Nat }
 
 // Finds one for the days that are like a typical one. Returns none if it wouldn't save time.
 pub fn CommonDenominator.find(days: [List<Quantity>]) -> CommonDenominator? {
+  if days.size < fewest_to_share { return none }
   typical = try typical_day(days)
   var bottoms = days[typical].map(term => term.denominator)
   if bottoms.size < 2 or days.count(terms => has_lengths_of(terms, bottoms)) < fewest_to_share {

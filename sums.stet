@@ -21,17 +21,12 @@ import ./fraction { same_sum, same_value }
 import ./quantity { Quantity }
 import ./running_total { RunningTotal, group_size, most_growth, reduced_magnitudes }
 
-// Long terms are reduced just once, at the end. Short ones are added apart from them, where each is
-// quick to reduce.
-pub fn sum(terms: [Quantity]) -> Quantity {
-  claim is_sum(result.value(), terms)
+pub fn sum(take terms: List<Quantity>) -> Quantity {
+  claim is_sum(result.value(), old terms)
 
-  if terms.count(is_long) < 2 { return added_in_turn(terms) }
-  long = long_terms(terms)
-  running = running_total_of(long)
-  long_sum = running.reduced_magnitude()
-  proof same_value(long_sum.value(), running.value(), sum_of(long))
-  with_short_terms(long_sum, terms)
+  if not has_several_long(terms) { return added_in_turn(terms) }
+  var sums = sum_long_and_short([terms])
+  sums.pop() else panic("one day has one sum")
 }
 
 // Returns each day's sum. Days with long terms share the work where they can.
@@ -40,16 +35,22 @@ pub fn sum_each(days: [List<Quantity>]) -> List<Quantity> {
 
   var sums = List<Quantity>()
   for group in 0..days.size.ceil_div(group_size) {
-    sums.append(sum_together(days[group * group_size..].first_items(group_size)))
+    together = days[group * group_size..].first_items(group_size)
+    if together.any(terms => has_several_long(terms)) {
+      sums.append(sum_long_and_short(together))
+    } else {
+      sums.append(together.map(terms => added_in_turn(terms)))
+    }
   }
 
   sums
 }
 
-fn sum_together(days: [List<Quantity>]) -> List<Quantity> {
+// Each day's long terms are reduced just once, at the end. Its short ones are added apart from
+// them, where each is quick to reduce.
+fn sum_long_and_short(days: [List<Quantity>]) -> List<Quantity> {
   claim result.size == days.size and every at, terms in days { is_sum(result[at].value(), terms) }
 
-  if days.all(terms => terms.count(is_long) < 2) { return days.map(terms => sum(terms)) }
   long = days.map(terms => long_terms(terms))
   common = CommonDenominator.find(long)
   running = long.map(terms => common?.total_of(terms) else running_total_of(terms))
@@ -60,6 +61,9 @@ fn sum_together(days: [List<Quantity>]) -> List<Quantity> {
 
   List.filled_by(days.size, at => with_short_terms(long_sums[at], days[at]))
 }
+
+// With only one long term, no two long numbers meet, so plain addition is quick.
+fn has_several_long(terms: [Quantity]) -> Bool { terms.count(is_long) >= 2 }
 
 fn is_long(term: Quantity) -> Bool {
   claim result == has_long_bottom(term)
