@@ -4,90 +4,115 @@
 import ./fraction { Fraction, same_balance }
 import ./netting { BatchSize, is_least, same_spare }
 import ./quantity { Quantity }
+import ./rows { Row, after, is_carried_forward, is_met }
 import ./running_total { RunningTotal, group_size, reduced_magnitudes }
 
-// What a part needs on one day, and what arrives then.
-pub data Need { gross: Quantity, delivered: Quantity }
+// Takes the days in turn, starting with the stock, and fills in what each row orders and leaves
+// over.
+pub fn carry<Part: Key + Copy + Owned>(
+  edit rows: List<Row<Part>>,
+  stock: Quantity,
+  batch: BatchSize?,
+) {
+  claim has_same_needs(rows, old rows) and is_carried_forward(rows, stock.value(), batch)
 
-// What's ordered to be due on that day, and what remains at its end.
-pub data Outcome { ordered: Quantity, left_over: Quantity }
-
-// Takes the days in turn, starting with the stock.
-pub fn carry(needs: [Need], stock: Quantity, batch: BatchSize?) -> List<Outcome> {
-  claim result.size == needs.size and are_covered(needs, result, stock.value(), batch)
-
-  var outcomes = List<Outcome>()
-  for at, need in needs {
-    invariant at <= outcomes.size and are_covered(needs, outcomes, stock.value(), batch)
+  var done = 0
+  for at in 0..rows.size {
+    invariant at <= done <= rows.size and has_same_needs(rows, old rows)
+    invariant is_carried_forward(rows[..done], stock.value(), batch)
 
     // It may have been taken together with the days before it.
-    if at < outcomes.size { continue }
-    carried = if outcomes.last() is some(last) { last.left_over } else { stock }
-    if batch is none and carried.is_zero() and need.delivered.is_zero() {
+    if at < done { continue }
+    carried = if at == 0 { stock } else { rows[at - 1].left_over }
+    if batch is none and carried.is_zero() and rows[at].delivered.is_zero() {
       // Most parts have nothing to net off or to round.
-      outcome = Outcome { ordered: need.gross, left_over: Quantity(0) }
-      prove is_covered(need, outcome.ordered, carried.value(), outcome.left_over.value(), batch)
-      outcomes.push(outcome)
+      spec before = carried.value()
+      edit row = rows[at]
+      row.ordered = row.gross
+      row.left_over = Quantity(0)
+      prove is_met(row, before, row.left_over.value(), batch)
+      done = at + 1
     } else {
-      outcomes.append(carry_together(needs[at..], carried, batch))
+      held = RunningTotal(carried)
+      done = at + carry_together(edit rows[at..], held, batch)
     }
   }
-
-  outcomes
 }
 
 // Takes the first day, and any after it whose demand is about as long as what's carried into them.
-// What those leave over is only reduced at the end, when they can share a gcd.
-fn carry_together(needs: [Need], carried: Quantity, batch: BatchSize?) -> List<Outcome> {
-  claim are_covered(needs, result, carried.value(), batch) and (result.size > 0 or needs.size == 0)
+// What those leave over is only reduced at the end, when they can share a gcd. Returns how many
+// days it took.
+fn carry_together<Part: Key + Copy + Owned>(
+  edit rows: [Row<Part>],
+  take held: RunningTotal,
+  batch: BatchSize?,
+) -> Size {
+  spec carried = (old held).value()
 
-  var held = RunningTotal(carried), orders = List<Quantity>(), left = List<RunningTotal>()
-  for at, need in needs.first_items(group_size) {
-    invariant orders.size == at and left.size == at
+  claim min(1, rows.size) <= result <= rows.size and has_same_needs(rows, old rows)
+  claim is_carried_forward(rows[..result], carried, batch)
+
+  var left = List<RunningTotal>()
+  for at in 0..min(rows.size, group_size) {
+    invariant left.size == at and has_same_needs(rows, old rows)
     invariant held.value() == held_before(at, left, carried)
     invariant every i in 0..at {
       left[i].value().top >= 0
-        and is_covered(needs[i], orders[i], held_before(i, left, carried), left[i].value(), batch)
+        and is_met(rows[i], held_before(i, left, carried), left[i].value(), batch)
     }
 
-    if at > 0 and (not held.is_about_as_long_as(need.gross) or held.has_canceled_out()) { break }
-    orders.push(meet(need, edit held, batch))
+    if at > 0 and (not held.is_about_as_long_as(rows[at].gross) or held.has_canceled_out()) {
+      break
+    }
+
+    meet(edit rows[at], edit held, batch)
     left.push(held)
   }
 
-  left_over = reduced_magnitudes(left)
-  prove every i in 0..orders.size {
-    before = if i == 0 { carried.value() } else { left_over[i - 1].value() }
-    is_covered(needs[i], orders[i], before, left_over[i].value(), batch)
+  spec ordered = rows
+  set_left_overs(edit rows, reduced_magnitudes(left))
+  prove every i in 0..left.size {
+    before = if i == 0 { carried } else { rows[i - 1].left_over.value() }
+    is_met(rows[i], before, rows[i].left_over.value(), batch)
   } by {
-    before = if i == 0 { carried.value() } else { left_over[i - 1].value() }
-    stays_covered(
-      needs[i],
-      orders[i],
-      held_before(i, left, carried),
-      before,
-      left[i].value(),
-      left_over[i].value(),
-      batch,
-    )
+    before = if i == 0 { carried } else { rows[i - 1].left_over.value() }
+    stays_met(ordered[i], rows[i], held_before(i, left, carried), before, left[i].value(), batch)
   }
 
-  List.filled_by(orders.size, at => Outcome { ordered: orders[at], left_over: left_over[at] })
+  left.size
 }
 
-// Takes what's held through one day, and returns what has to be ordered for it.
-fn meet(need: Need, edit held: RunningTotal, batch: BatchSize?) -> Quantity {
+fn set_left_overs<Part: Key + Copy + Owned>(edit rows: [Row<Part>], take amounts: List<Quantity>) {
+  claim rows.size == (old rows).size and every i, row in rows {
+    before = (old rows)[i]
+    identical(row, Row { ..before, left_over: (old amounts).get(i) else before.left_over })
+  }
+
+  for at, amount in take amounts {
+    invariant rows.size == (old rows).size and every i, row in rows {
+      before = (old rows)[i]
+      identical(row, Row { ..before, left_over: (old amounts)[..at].get(i) else before.left_over })
+    }
+
+    // The proof rules this out, and quantities.stet says why it's here.
+    edit row = rows.get(at) else panic("each amount is left over from a row")
+    row.left_over = amount
+  }
+}
+
+// Takes what's held through one day, and fills in what has to be ordered for it.
+fn meet<Part: Key + Copy + Owned>(edit row: Row<Part>, edit held: RunningTotal, batch: BatchSize?) {
   spec before = (old held).value()
 
-  claim is_covered(need, result, before, held.value(), batch) and held.value().top >= 0
+  claim identical(row, Row { ..old row, ordered: row.ordered })
+  claim is_met(row, before, held.value(), batch) and held.value().top >= 0
 
-  held.add(need.delivered)
+  held.add(row.delivered)
   spec on_hand = held.value()
-  held.subtract(need.gross)
+  held.subtract(row.gross)
   spec balance = held.value()
-  ordered = top_up(edit held, batch)
-  proof balances(need, ordered.value(), before, on_hand, balance, held.value())
-  ordered
+  row.ordered = top_up(edit held, batch)
+  proof balances(row, before, on_hand, balance, held.value())
 }
 
 // Orders the least that brings what's held up to zero or more, and returns that.
@@ -105,80 +130,67 @@ fn top_up(edit held: RunningTotal, batch: BatchSize?) -> Quantity {
   ordered
 }
 
-// Whether each day starts with what the one before left over, or at first with the stock. There may
-// be more days to come.
-pub spec fn are_covered(
-  needs: [Need],
-  outcomes: [Outcome],
-  stock: Fraction,
-  batch: BatchSize?,
+// Whether the rows differ only in what they order and leave over.
+pub spec fn has_same_needs<Part: Key + Copy + Owned>(
+  rows: [Row<Part>],
+  before: [Row<Part>],
 ) -> Bool {
-  outcomes.size <= needs.size and every i, outcome in outcomes {
-    before = if i == 0 { stock } else { outcomes[i - 1].left_over.value() }
-    is_covered(needs[i], outcome.ordered, before, outcome.left_over.value(), batch)
+  rows.size == before.size and every i, row in rows {
+    identical(row, Row { ..before[i], ordered: row.ordered, left_over: row.left_over })
   }
-}
-
-// Whether this order is the least that covers the day, given what's held before and after it.
-pub spec fn is_covered(
-  need: Need,
-  ordered: Quantity,
-  before: Fraction,
-  after: Fraction,
-  batch: BatchSize?,
-) -> Bool {
-  opaque
-
-  after.equals(before.plus(need.delivered.value()).plus(ordered.value()).minus(need.gross.value()))
-    and is_least(ordered.value(), after, batch)
 }
 
 // The rest is the proof that it doesn't matter when what's held is reduced.
 
-spec fn held_before(at: Int, left: [RunningTotal], carried: Quantity) -> Fraction {
-  if 0 < at <= left.size { left[at - 1].value() } else { carried.value() }
+spec fn held_before(at: Int, left: [RunningTotal], carried: Fraction) -> Fraction {
+  if 0 < at <= left.size { left[at - 1].value() } else { carried }
 }
 
-proof fn stays_covered(
-  need: Need,
-  ordered: Quantity,
+proof fn stays_met<Part: Key + Copy + Owned>(
+  unreduced: Row<Part>,
+  row: Row<Part>,
   before: Fraction,
   like_before: Fraction,
-  after: Fraction,
-  like_after: Fraction,
+  left: Fraction,
   batch: BatchSize?,
 ) {
-  require before.bottom > 0, like_before.bottom > 0, after.bottom > 0, like_after.bottom > 0
-  require like_before.equals(before), like_after.equals(after)
-  require is_covered(need, ordered, before, after, batch)
+  require identical(row, Row { ..unreduced, left_over: row.left_over })
+  require before.bottom > 0, like_before.bottom > 0, left.bottom > 0
+  require like_before.equals(before), row.left_over.value().equals(left)
+  require is_met(unreduced, before, left, batch)
 
-  claim is_covered(need, ordered, like_before, like_after, batch)
+  claim is_met(row, like_before, row.left_over.value(), batch)
 
-  delivered = need.delivered.value()
-  gross = need.gross.value()
-  same_spare(after, like_after, batch)
-  same_balance(after, before.plus(delivered), like_before.plus(delivered), ordered.value(), gross)
+  delivered = row.delivered.value()
+  same_spare(left, row.left_over.value(), batch)
+  same_balance(
+    left,
+    before.plus(delivered),
+    like_before.plus(delivered),
+    row.ordered.value(),
+    row.gross.value(),
+  )
 }
 
-proof fn balances(
-  need: Need,
-  ordered: Fraction,
+proof fn balances<Part: Key + Copy + Owned>(
+  row: Row<Part>,
   before: Fraction,
   on_hand: Fraction,
   balance: Fraction,
-  after: Fraction,
+  left: Fraction,
 ) {
-  spec delivered = need.delivered.value()
-  spec gross = need.gross.value()
+  spec delivered = row.delivered.value()
+  spec gross = row.gross.value()
+  spec ordered = row.ordered.value()
 
-  require ordered.bottom > 0, on_hand.bottom > 0, balance.bottom > 0
+  require on_hand.bottom > 0, balance.bottom > 0
   require on_hand.equals(before.plus(delivered)), balance.equals(on_hand.minus(gross))
-  require after.equals(balance.plus(ordered))
+  require left.equals(balance.plus(ordered))
 
-  claim after.equals(before.plus(delivered).plus(ordered).minus(gross))
+  claim left.equals(after(row, before))
 
-  prove after.equals(on_hand.plus(ordered).minus(gross))
-  same_balance(after, on_hand, before.plus(delivered), ordered, gross)
+  prove left.equals(on_hand.plus(ordered).minus(gross))
+  same_balance(left, on_hand, before.plus(delivered), ordered, gross)
 }
 
 proof fn leaves_less_than_batch(

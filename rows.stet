@@ -2,9 +2,9 @@
 
 part proofs/row_totals
 
-import ./carrying { Need, Outcome, carry, is_covered }
+import ./carrying { carry }
 import ./days { ByDay }
-import ./exact_terms { is_sum, value_or_zero }
+import ./exact_terms { is_sum, sum_of, value_or_zero }
 import ./fraction {
   Fraction, Whole, are_valid, same_balance, same_order, same_sign, same_sum, same_value, total,
   total_has_term, whole,
@@ -13,7 +13,7 @@ import ./netting {
   BatchSize, Supply, does_no_harm, follows_rules, has_spare, is_least, supply_is_least,
 }
 import ./quantity { Quantity }
-import ./sums { sum_each }
+import ./sums { DaySum, DayTerms, sum_each }
 
 // One part's demand on one day, where it comes from, and how it's met.
 pub data Row<Part: Key + Copy + Owned> {
@@ -53,25 +53,35 @@ pub fn Flows.rows(self) -> List<Row<Part>> {
   claim is_carried_forward(result, @stock.value(), @batch)
   claim is_just_in_time(result, @stock.value(), @batch)
 
-  days = @busy_days()
-  if days.is_empty() { return [] }
-  needed = sum_each(days.map(day => @terms_on(day)))
-  needs = List.filled_by(days.size, at => {
-    @need_on(days[at], needed.get(at) else panic("each day has a sum"))
-  })
-
-  outcomes = carry(needs, @stock, @batch)
-  rows = List.filled_by(days.size, at => {
-    @row_on(days[at], needs[at], outcomes.get(at) else panic("each day has an outcome"))
-  })
-
-  prove every row in rows { is_busy(row) } by { busy_day_has_busy_row(self, row) }
-  prove every i, row in rows {
-    is_met(row, if i == 0 { @stock.value() } else { rows[i - 1].left_over.value() }, @batch)
+  var rows = @unmet_rows()
+  spec unmet = rows
+  carry(edit rows, @stock, @batch)
+  prove every i, row in rows { has_totals(row, @requested, @deliveries) } by {
+    prove has_totals(unmet[i], @requested, @deliveries)
   }
 
+  prove every row in rows { is_busy(row) } by { busy_day_has_busy_row(self, row) }
   proof carrying_is_just_in_time(rows, @stock.value(), @batch)
   rows
+}
+
+// Returns the rows with their demand and deliveries, but with nothing yet ordered or left over.
+fn Flows.unmet_rows(self) -> List<Row<Part>> {
+  claim is_earliest_first(result)
+  claim every row in result {
+    has_totals(row, @requested, @deliveries)
+      and identical(row.contributions, @contributions_on(row.day))
+  }
+
+  claim every row in result { @is_busy_on(row.day) }
+  claim every day: Int {
+    if @is_busy_on(day) { has_day(result, day) }
+  }
+
+  days = @busy_days()
+  if days.is_empty() { return [] }
+  sums = sum_each(days.map(day => DayTerms { day, terms: @terms_on(day) }))
+  sums.map(needed => @unmet_row(needed))
 }
 
 fn Flows.busy_days(self) -> List<Int> {
@@ -113,60 +123,28 @@ fn Flows.terms_on(self, day: Int) -> List<Quantity> {
   if @contributions.get(day) is some(needs) { needs.values() } else { [] }
 }
 
-fn Flows.need_on(self, day: Int, needed: Quantity) -> Need {
-  claim if is_sum(needed.value(), @contributions_on(day).values()) { @is_need_on(day, result) }
+fn Flows.unmet_row(self, needed: DaySum) -> Row<Part> {
+  spec terms = @contributions_on(needed.day).values()
 
+  claim result.day == needed.day and identical(result.contributions, @contributions_on(needed.day))
+  claim if is_sum(needed.sum.value(), terms) { has_totals(result, @requested, @deliveries) }
+
+  day = needed.day
   requested = @requested.get(day) else Quantity(0)
-  gross = requested.add(needed)
-  proof if is_sum(needed.value(), @contributions_on(day).values()) {
-    terms = @contributions_on(day).values().map(term => term.value())
-    same_sum(
-      gross.value(),
-      requested.value(),
-      value_or_zero(@requested.get(day)),
-      needed.value(),
-      total(terms),
-    )
-  }
-
-  Need { gross, delivered: @deliveries.get(day) else Quantity(0) }
-}
-
-fn Flows.row_on(self, day: Int, need: Need, outcome: Outcome) -> Row<Part> {
-  claim result.day == day and identical(result.contributions, @contributions_on(day))
-  claim result.gross == need.gross and result.delivered == need.delivered
-  claim result.ordered == outcome.ordered and result.left_over == outcome.left_over
-  claim if @is_need_on(day, need) { has_totals(result, @requested, @deliveries) }
-
-  requested = @requested.get(day) else Quantity(0)
-  proof if @is_need_on(day, need) {
-    needed = total(@contributions_on(day).values().map(term => term.value()))
-    same_sum(
-      need.gross.value(),
-      value_or_zero(@requested.get(day)),
-      requested.value(),
-      needed,
-      needed,
-    )
+  gross = requested.add(needed.sum)
+  proof if is_sum(needed.sum.value(), terms) {
+    same_sum(gross.value(), requested.value(), requested.value(), needed.sum.value(), sum_of(terms))
   }
 
   Row {
     day,
     requested,
     contributions: @contributions.get(day) else Map<Part, Quantity>(),
-    gross: need.gross,
-    delivered: need.delivered,
-    ordered: outcome.ordered,
-    left_over: outcome.left_over,
+    gross,
+    delivered: @deliveries.get(day) else Quantity(0),
+    ordered: Quantity(0),
+    left_over: Quantity(0),
   }
-}
-
-spec fn Flows.is_need_on(self, day: Int, need: Need) -> Bool {
-  opaque
-
-  terms = @contributions_on(day).values().map(term => term.value())
-  need.gross.value().equals(value_or_zero(@requested.get(day)).plus(total(terms)))
-    and need.delivered.value().equals(value_or_zero(@deliveries.get(day)))
 }
 
 pub spec fn Flows.contributions_on(self, day: Int) -> Map<Part, Quantity> {
@@ -215,20 +193,21 @@ pub spec fn is_carried_forward<Part: Key + Copy + Owned>(
   batch: BatchSize?,
 ) -> Bool {
   every i, row in rows {
-    is_met(row, if i == 0 { stock } else { rows[i - 1].left_over.value() }, batch)
+    carried = if i == 0 { stock } else { rows[i - 1].left_over.value() }
+    is_met(row, carried, row.left_over.value(), batch)
   }
 }
 
-// Whether the day's order is the least that covers its gross demand, and the rest is left over.
+// Whether the day's order is the least that covers its gross demand, and `left` is the rest.
 pub spec fn is_met<Part: Key + Copy + Owned>(
   row: Row<Part>,
   carried: Fraction,
+  left: Fraction,
   batch: BatchSize?,
 ) -> Bool {
   opaque
 
-  row.left_over.value().equals(after(row, carried))
-    and is_least(row.ordered.value(), row.left_over.value(), batch)
+  left.equals(after(row, carried)) and is_least(row.ordered.value(), left, batch)
 }
 
 // What's held at the end of a row's day, which would be negative if there were a shortage.

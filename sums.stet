@@ -21,25 +21,32 @@ import ./fraction { same_sum, same_value }
 import ./quantity { Quantity }
 import ./running_total { RunningTotal, group_size, most_growth, reduced_magnitudes }
 
+// What a part's parents need of it on one day, and what that comes to.
+pub data DayTerms { day: Int, terms: List<Quantity> }
+pub data DaySum { day: Int, sum: Quantity }
+
 pub fn sum(take terms: List<Quantity>) -> Quantity {
   claim is_sum(result.value(), old terms)
 
   if not has_several_long(terms) { return added_in_turn(terms) }
-  var sums = sum_long_and_short([terms])
-  sums.pop() else panic("one day has one sum")
+
+  // To a plan, all demand is on one day.
+  var sums = sum_long_and_short([DayTerms { day: 0, terms }])
+  only = sums.pop() else panic("one day has one sum")
+  only.sum
 }
 
 // Returns each day's sum. Days with long terms share the work where they can.
-pub fn sum_each(days: [List<Quantity>]) -> List<Quantity> {
-  claim result.size == days.size and every at, terms in days { is_sum(result[at].value(), terms) }
+pub fn sum_each(days: [DayTerms]) -> List<DaySum> {
+  claim are_sums_of(result, days)
 
-  var sums = List<Quantity>()
+  var sums = List<DaySum>()
   for group in 0..days.size.ceil_div(group_size) {
     together = days[group * group_size..].first_items(group_size)
-    if together.any(terms => has_several_long(terms)) {
+    if together.any(each => has_several_long(each.terms)) {
       sums.append(sum_long_and_short(together))
     } else {
-      sums.append(together.map(terms => added_in_turn(terms)))
+      sums.append(together.map(each => DaySum { day: each.day, sum: added_in_turn(each.terms) }))
     }
   }
 
@@ -48,10 +55,10 @@ pub fn sum_each(days: [List<Quantity>]) -> List<Quantity> {
 
 // Each day's long terms are reduced just once, at the end. Its short ones are added apart from
 // them, where each is quick to reduce.
-fn sum_long_and_short(days: [List<Quantity>]) -> List<Quantity> {
-  claim result.size == days.size and every at, terms in days { is_sum(result[at].value(), terms) }
+fn sum_long_and_short(days: [DayTerms]) -> List<DaySum> {
+  claim are_sums_of(result, days)
 
-  long = days.map(terms => long_terms(terms))
+  long = days.map(each => long_terms(each.terms))
   common = CommonDenominator.find(long)
   running = long.map(terms => common?.total_of(terms) else running_total_of(terms))
   long_sums = reduced_magnitudes(running)
@@ -59,7 +66,15 @@ fn sum_long_and_short(days: [List<Quantity>]) -> List<Quantity> {
     same_value(each.value(), running[at].value(), sum_of(long[at]))
   }
 
-  List.filled_by(days.size, at => with_short_terms(long_sums[at], days[at]))
+  List.filled_by(days.size, at => {
+    DaySum { day: days[at].day, sum: with_short_terms(long_sums[at], days[at].terms) }
+  })
+}
+
+pub spec fn are_sums_of(sums: [DaySum], days: [DayTerms]) -> Bool {
+  sums.size == days.size and every at, each in days {
+    sums[at].day == each.day and is_sum(sums[at].sum.value(), each.terms)
+  }
 }
 
 // With only one long term, no two long numbers meet, so plain addition is quick.

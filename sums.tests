@@ -34,7 +34,8 @@ test "days that are added together come to what they do alone" (seed: Int) {
     })
   })
 
-  expect sum_each(days) == days.map(terms => added_in_turn(terms))
+  sums = sum_each(List.filled_by(days.size, day => DayTerms { day, terms: days[day] }))
+  expect sums == List.filled_by(days.size, day => DaySum { day, sum: added_in_turn(days[day]) })
 }
 
 test "long terms that partly cancel each other leave only a few denominators behind" {

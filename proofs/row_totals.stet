@@ -74,7 +74,7 @@ proof fn total_is_least<Part: Key + Copy + Owned>(
     prove gross_in(rows[..count]) == gross_in(rows[..count - 1]) + [row.gross.value()]
     prove total(ordered_in(rows[..count])) == earlier.plus(row.ordered.value())
     prove total(gross_in(rows[..count])) == used.plus(row.gross.value())
-    prove is_met(row, carried, batch)
+    prove is_met(row, carried, row.left_over.value(), batch)
     left = row.left_over.value()
     same_balance(
       left,
