@@ -2,7 +2,6 @@
 
 part planning, scheduling, where_used, proofs/plan_is_met, proofs/scheduling, proofs/where_used
 
-import ./calendar { Calendar }
 import ./days { ByDay }
 import ./edges { Edge, is_named, parents_first }
 import ./exact_terms { is_product, value_or_zero }
@@ -13,8 +12,9 @@ import ./fraction {
 import ./loops { is_loop, leads_on }
 import ./netting { Supply, does_no_harm, follows_rules, supply_for }
 import ./orders {
-  Order, contributions_by_day, has_no_zeros, is_called_for, is_order_of, is_started_by, last_start,
-  orders_of, started_by_day, starting_on,
+  Order, Timing, are_orders_of, contributions_by_day, has_no_zeros, is_called_for, is_order_of,
+  is_sorted_by_due, is_started_by, last_row_adds_to_its_start, orders_of, started_as_rows_say,
+  started_by_day, starting_on, timing_of,
 }
 import ./quantities { Loop, UnknownPart }
 import ./quantity { Quantity }

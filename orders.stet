@@ -1,10 +1,13 @@
 // The orders that a part's rows call for, and what they need of its children.
 
+part proofs/orders
+
 import ./calendar { Calendar }
 import ./days { ByDay, LeadTime }
-import ./exact_terms { is_product }
-import ./fraction { Fraction }
+import ./exact_terms { is_product, value_or_zero }
+import ./fraction { Fraction, same_sign }
 import ./quantity { Quantity }
+import ./request { Request }
 import ./rows { Row, is_earliest_first }
 import ./tally { has_grown, is_total_of, stays_total }
 
@@ -19,49 +22,33 @@ pub data Order<Part> {
   is_late: Bool,
 }
 
-// Returns an order for each row that has one, in the order of the rows.
+// Returns an order for each row that has one, in the order of the rows. This is the only place
+// that works out when an order starts.
 pub fn orders_of<Part: Key + Copy + Owned>(
   part: Part,
   rows: [Row<Part>],
-  lead_time: LeadTime,
-  calendar: Calendar,
+  request: Request<Part>,
 ) -> List<Order<Part>> {
-  claim are_orders_of(result, part, rows, lead_time, calendar)
-  claim if is_earliest_first(rows) { is_list_for(result, part) }
+  spec timing = timing_of(request, part)
 
+  claim are_orders_of(result, part, rows, timing) and start_as_rows_do(result, rows, timing)
+  claim if is_earliest_first(rows) { is_sorted_by_due(result) }
+
+  lead_time = request.lead_times.get(part) else 0
   var orders = List<Order<Part>>()
-  for row in rows {
-    if row.ordered.is_zero() { continue }
+  for at, row in rows {
+    invariant start_as_rows_do(orders, rows[..at], timing)
 
-    start = start_day(row.day, lead_time, calendar)
-    orders.push(Order { part, quantity: row.ordered, start, due: row.day, is_late: start < 0 })
+    spec before = orders
+    if not row.ordered.is_zero() {
+      start = start_day(row.day, lead_time, request.calendar)
+      orders.push(Order { part, quantity: row.ordered, start, due: row.day, is_late: start < 0 })
+    }
+
+    proof still_start_as_rows_do(before, orders, rows[..at + 1], timing)
   }
 
   orders
-}
-
-// Returns how much of a part is started on each day, by all of its orders together.
-pub fn started_by_day<Part: Key + Copy + Owned>(
-  rows: [Row<Part>],
-  lead_time: LeadTime,
-  calendar: Calendar,
-) -> ByDay {
-  claim is_started_by(result, rows, lead_time, calendar)
-
-  var started = ByDay()
-  for at, row in rows {
-    // `started` has each day's total for the rows so far.
-    invariant is_started_by(started, rows[..at], lead_time, calendar)
-
-    spec before = started
-    if not row.ordered.is_zero() {
-      tally.add(edit started, start_day(row.day, lead_time, calendar), row.ordered)
-    }
-
-    proof still_started_by(before, started, rows[..at + 1], lead_time, calendar)
-  }
-
-  started
 }
 
 fn start_day(due: Int, lead_time: LeadTime, calendar: Calendar) -> Int {
@@ -70,6 +57,23 @@ fn start_day(due: Int, lead_time: LeadTime, calendar: Calendar) -> Int {
   // A bill has at most 2^30 levels, and each goes back by at most 10,000 days and the closed ones.
   latest = due.checked_sub(lead_time) else panic("a schedule's days fit in an Int")
   calendar.open_on_or_before(latest)
+}
+
+// Returns how much of a part is started on each day, by all of its orders together.
+pub fn started_by_day<Part: Key + Copy + Owned>(orders: [Order<Part>]) -> ByDay {
+  claim has_totals_by_start(result, orders)
+
+  var started = ByDay()
+  for at, order in orders {
+    // `started` has each day's total for the orders so far.
+    invariant has_totals_by_start(started, orders[..at])
+
+    spec before = started
+    tally.add(edit started, order.start, order.quantity)
+    proof still_has_totals(before, started, orders[..at], order)
+  }
+
+  started
 }
 
 // Returns what each parent needs of a part on each day, given the part's `uses` and how much of
@@ -132,17 +136,25 @@ pub fn contributions_by_day<Part: Key + Copy + Owned>(
   by_day
 }
 
+// All that decides when one part's orders start. Only claims use this.
+pub spec data Timing { lead_time: Int, calendar: Calendar }
+
+pub spec fn timing_of<Part: Key + Copy + Owned>(request: Request<Part>, part: Part) -> Timing {
+  Timing { lead_time: request.lead_times.get(part) else 0, calendar: request.calendar }
+}
+
+pub spec fn Timing.start_for(self, due: Int) -> Int { @calendar.last_open(due - @lead_time) }
+
 // Whether the order is for what this row orders, which isn't zero, and starts on the right day.
 pub spec fn is_order_of<Part: Key + Copy + Owned>(
   order: Order<Part>,
   row: Row<Part>,
-  lead_time: Int,
-  calendar: Calendar,
+  timing: Timing,
 ) -> Bool {
   order.quantity == row.ordered
     and row.ordered.value().top > 0
     and order.due == row.day
-    and order.start == calendar.last_open(row.day - lead_time)
+    and order.start == timing.start_for(row.day)
     and order.is_late == (order.start < 0)
 }
 
@@ -150,22 +162,20 @@ pub spec fn are_orders_of<Part: Key + Copy + Owned>(
   orders: [Order<Part>],
   part: Part,
   rows: [Row<Part>],
-  lead_time: Int,
-  calendar: Calendar,
+  timing: Timing,
 ) -> Bool {
   (every order in orders {
-    order.part == part and any row in rows { is_order_of(order, row, lead_time, calendar) }
+    order.part == part and any row in rows { is_order_of(order, row, timing) }
   })
     and every row in rows {
-      row.ordered.value().top == 0
-        or any order in orders { is_order_of(order, row, lead_time, calendar) }
+      row.ordered.value().top == 0 or any order in orders { is_order_of(order, row, timing) }
     }
 }
 
-// Whether these are all orders for this part, and each is due later than the one before.
-pub spec fn is_list_for<Part: Key>(orders: [Order<Part>], part: Part) -> Bool {
+// Whether each order is due later than the one before.
+pub spec fn is_sorted_by_due<Part: Key>(orders: [Order<Part>]) -> Bool {
   every j, order in orders {
-    order.part == part and every i in 0..j { orders[i].due < order.due }
+    every i in 0..j { orders[i].due < order.due }
   }
 }
 
@@ -173,11 +183,10 @@ pub spec fn is_list_for<Part: Key>(orders: [Order<Part>], part: Part) -> Bool {
 pub spec fn starting_on<Part: Key + Copy + Owned>(
   day: Int,
   rows: [Row<Part>],
-  lead_time: Int,
-  calendar: Calendar,
+  timing: Timing,
 ) -> [Fraction] {
   rows
-    .filter(row => row.ordered.value().top > 0 and calendar.last_open(row.day - lead_time) == day)
+    .filter(row => row.ordered.value().top > 0 and timing.start_for(row.day) == day)
     .map(row => row.ordered.value())
 }
 
@@ -185,18 +194,14 @@ pub spec fn starting_on<Part: Key + Copy + Owned>(
 pub spec fn is_started_by<Part: Key + Copy + Owned>(
   starts: ByDay,
   rows: [Row<Part>],
-  lead_time: Int,
-  calendar: Calendar,
+  timing: Timing,
 ) -> Bool {
   opaque
 
-  (every day: Int {
-    is_total_of(starts.get(day), starting_on(day, rows, lead_time, calendar))
-  })
+  (every day: Int { is_total_of(starts.get(day), starting_on(day, rows, timing)) })
     and (every _, quantity in starts { quantity.value().top > 0 })
     and every row in rows {
-      row.ordered.value().top == 0
-        or any day, _ in starts { day == calendar.last_open(row.day - lead_time) }
+      row.ordered.value().top == 0 or any day, _ in starts { day == timing.start_for(row.day) }
     }
 }
 
@@ -230,57 +235,4 @@ pub spec fn are_listed<Part: Key + Copy + Owned>(
   by_day: Map<Int, Map<Part, Quantity>>,
 ) -> Bool {
   every day, _ in starts { by_day.get(day) is some(needs) and needs.has(parent) }
-}
-
-// The last row adds its order to the day that it starts, and to no other.
-pub proof fn last_start<Part: Key + Copy + Owned>(
-  day: Int,
-  rows: [Row<Part>],
-  lead_time: Int,
-  calendar: Calendar,
-) {
-  spec end = rows.size - 1
-
-  require end >= 0
-
-  claim starting_on(day, rows, lead_time, calendar)
-    == if rows[end].ordered.value().top > 0
-        and calendar.last_open(rows[end].day - lead_time) == day {
-          starting_on(day, rows[..end], lead_time, calendar) + [rows[end].ordered.value()]
-        } else {
-          starting_on(day, rows[..end], lead_time, calendar)
-        }
-}
-
-// Adding the last row's order to its start day keeps every day's total in step with the rows.
-proof fn still_started_by<Part: Key + Copy + Owned>(
-  before: ByDay,
-  after: ByDay,
-  rows: [Row<Part>],
-  lead_time: Int,
-  calendar: Calendar,
-) {
-  spec end = rows.size - 1
-
-  require end >= 0, is_started_by(before, rows[..end], lead_time, calendar)
-  require if rows[end].ordered.value().top > 0 {
-    any start, _ in after {
-      start == calendar.last_open(rows[end].day - lead_time)
-        and has_grown(before, after, start, rows[end].ordered)
-    }
-  } else {
-    identical(before, after)
-  }
-
-  claim is_started_by(after, rows, lead_time, calendar)
-
-  last = rows[end]
-  prove every day: Int {
-    is_total_of(after.get(day), starting_on(day, rows, lead_time, calendar))
-  } by {
-    if last.ordered.value().top > 0 and calendar.last_open(last.day - lead_time) == day {
-      earlier = starting_on(day, rows[..end], lead_time, calendar)
-      stays_total(before.get(day), earlier, last.ordered, after[day])
-    }
-  }
 }

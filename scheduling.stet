@@ -35,9 +35,11 @@ pub fn Bill.schedule(self, request: Request<Part>) -> Schedule<Part> fails Unkno
   check_request(self, request)
 
   var rows = Map<Part, List<Row<Part>>>(), started = Map<Part, ByDay>()
+  var orders = List<Order<Part>>()
   for at in 0..@parents.size {
     invariant rows.size == at and every i in 0..at { rows.key_at(i) == @parents.key_at(i) }
     invariant are_started(started, rows, request)
+    invariant are_ready_to_sort(orders, rows, request, @parents)
     invariant every part, each in rows { follows_request(each, request, part) }
     invariant every part, each in rows {
       is_passed_down_by_day(each, @parents[part], rows, request)
@@ -50,13 +52,22 @@ pub fn Bill.schedule(self, request: Request<Part>) -> Schedule<Part> fails Unkno
     prove has_no_zeros(started)
     own_rows = settle_by_day(part, uses, started, request)
     proof passed_down_by_day(own_rows, uses, started, rows, request)
-    lead_time = request.lead_times.get(part) else 0
-    started[part] = started_by_day(own_rows, lead_time, request.calendar)
+
+    own_orders = orders_of(part, own_rows, request)
+    started[part] = started_by_day(own_orders)
+    proof started_as_rows_say(started[part], own_orders, part, own_rows, timing_of(request, part))
+    prove is_earliest_first(own_rows)
+
+    spec before = rows
     rows[part] = own_rows
+    proof still_ready_to_sort(orders, own_orders, before, rows, part, request, @parents)
+    orders.append(own_orders)
   }
 
-  orders = by_start(rows, request)
-  prove every part: Part { rows.position(part) == @parents.position(part) }
+  prove has_orders_of(orders, rows, request) and are_ties_broken(orders, @parents)
+
+  // The sort is stable, so orders that start together stay by part, and then by due day.
+  orders.sort_by_int(order => order.start)
   Schedule { rows, orders }
 }
 
@@ -118,50 +129,6 @@ fn settle_by_day<Part: Key + Copy + Owned>(
   rows
 }
 
-// Returns all of the orders, sorted by start day, then in the order of the Map, and then by due
-// day.
-fn by_start<Part: Key + Copy + Owned>(
-  all_rows: Map<Part, List<Row<Part>>>,
-  request: Request<Part>,
-) -> List<Order<Part>> {
-  spec are_in_order = every _, rows in all_rows { is_earliest_first(rows) }
-
-  claim has_orders_of(result, all_rows, request)
-  claim if are_in_order { is_sorted_by_start(result, all_rows) }
-
-  var orders = List<Order<Part>>()
-  for at in 0..all_rows.size {
-    invariant every order in orders {
-      all_rows.position(order.part) is some(i) and i < at and any row in all_rows.value_at(i) {
-        is_order_of(order, row, lead_time_of(request, order.part), request.calendar)
-      }
-    }
-
-    invariant every i in 0..at {
-      every row in all_rows.value_at(i) {
-        row.ordered.value().top == 0 or any order in orders {
-          order.part == all_rows.key_at(i)
-            and is_order_of(order, row, lead_time_of(request, order.part), request.calendar)
-        }
-      }
-    }
-
-    invariant every j in 0..orders.size {
-      every i in 0..j {
-        if are_in_order { is_tie_broken(orders[i], orders[j], all_rows) }
-      }
-    }
-
-    part = all_rows.key_at(at)
-    lead_time = request.lead_times.get(part) else 0
-    orders.append(orders_of(part, all_rows.value_at(at), lead_time, request.calendar))
-  }
-
-  // The sort is stable, so orders that start together stay as they are.
-  orders.sort_by_int(order => order.start)
-  orders
-}
-
 // Whether a part has the rows that its own demand and deliveries call for, and each day's gross
 // demand is netted against what's there and rounded to its batches.
 pub spec fn follows_request<Part: Key + Copy + Owned>(
@@ -197,14 +164,7 @@ pub spec fn is_passed_down_by_day<Part: Key + Copy + Owned>(
 ) -> Bool {
   has_only_parents(rows, uses) and every parent, per_unit in uses {
     all_rows.get(parent) is some(sources)
-      and is_fed_by(
-        rows,
-        parent,
-        per_unit,
-        sources,
-        lead_time_of(request, parent),
-        request.calendar,
-      )
+      and is_fed_by(rows, parent, per_unit, sources, timing_of(request, parent))
   }
 }
 
@@ -225,26 +185,21 @@ pub spec fn is_fed_by<Part: Key + Copy + Owned>(
   parent: Part,
   per_unit: Quantity,
   sources: [Row<Part>],
-  lead_time: Int,
-  calendar: Calendar,
+  timing: Timing,
 ) -> Bool {
   opaque
 
   (every row in rows {
-    made = total(starting_on(row.day, sources, lead_time, calendar))
+    made = total(starting_on(row.day, sources, timing))
     value_or_zero(row.contributions.get(parent)).equals(made.times(per_unit.value()))
   })
     and every source in sources {
       if source.ordered.value().top > 0 and per_unit.value().top > 0 {
         any row in rows {
-          row.day == calendar.last_open(source.day - lead_time) and row.contributions.has(parent)
+          row.day == timing.start_for(source.day) and row.contributions.has(parent)
         }
       }
     }
-}
-
-pub spec fn lead_time_of<Part: Key + Copy + Owned>(request: Request<Part>, part: Part) -> Int {
-  request.lead_times.get(part) else 0
 }
 
 // Whether the order starts on an open day that leaves it its whole lead time, and no later day
@@ -253,7 +208,7 @@ pub spec fn starts_on_last_open_day<Part: Key + Copy + Owned>(
   order: Order<Part>,
   request: Request<Part>,
 ) -> Bool {
-  latest = order.due - lead_time_of(request, order.part)
+  latest = order.due - timing_of(request, order.part).lead_time
   not request.calendar.is_closed(order.start)
     and order.start <= latest
     and every day in order.start + 1..=latest { request.calendar.is_closed(day) }
@@ -266,15 +221,13 @@ pub spec fn has_orders_of<Part: Key + Copy + Owned>(
   request: Request<Part>,
 ) -> Bool {
   (every order in orders {
-    all_rows.get(order.part) is some(rows) and any row in rows {
-      is_order_of(order, row, lead_time_of(request, order.part), request.calendar)
-    }
+    all_rows.get(order.part) is some(rows)
+      and any row in rows { is_order_of(order, row, timing_of(request, order.part)) }
   })
     and every part, rows in all_rows {
       every row in rows {
         row.ordered.value().top == 0 or any order in orders {
-          order.part == part
-            and is_order_of(order, row, lead_time_of(request, part), request.calendar)
+          order.part == part and is_order_of(order, row, timing_of(request, part))
         }
       }
     }

@@ -86,8 +86,7 @@ proof fn rows_meet_plan<Part: Key + Copy + Owned>(
         parent,
         per_unit,
         sources,
-        lead_time_of(request, parent),
-        request.calendar,
+        timing_of(request, parent),
         plan.value_at(earlier).supply.planned,
       )
     }
@@ -190,12 +189,11 @@ proof fn share_total<Part: Key + Copy + Owned>(
   parent: Part,
   per_unit: Quantity,
   sources: [Row<Part>],
-  lead_time: Int,
-  calendar: Calendar,
+  timing: Timing,
   planned: Quantity,
 ) {
   require is_earliest_first(rows), is_earliest_first(sources)
-  require is_fed_by(rows, parent, per_unit, sources, lead_time, calendar)
+  require is_fed_by(rows, parent, per_unit, sources, timing)
   require total(ordered_in(sources)).equals(planned.value())
   require is_product(contributions.get(parent), planned, per_unit)
 
@@ -203,10 +201,10 @@ proof fn share_total<Part: Key + Copy + Owned>(
 
   shares = shares_in(rows, parent)
   factor = per_unit.value()
-  made = started_in(rows, sources, lead_time, calendar)
+  made = started_in(rows, sources, timing)
   total_of_products(shares, made, factor)
   if factor.top > 0 {
-    started_total(rows, sources, lead_time, calendar)
+    started_total(rows, sources, timing)
     same_product(total(shares), total(made), planned.value(), factor, factor)
   }
 
@@ -217,41 +215,39 @@ proof fn share_total<Part: Key + Copy + Owned>(
 spec fn started_in<Part: Key + Copy + Owned>(
   rows: [Row<Part>],
   sources: [Row<Part>],
-  lead_time: Int,
-  calendar: Calendar,
+  timing: Timing,
 ) -> [Fraction] {
   claim are_valid(result)
 
-  rows.map(row => total(starting_on(row.day, sources, lead_time, calendar)))
+  rows.map(row => total(starting_on(row.day, sources, timing)))
 }
 
 // If each order starts on some row's day, then adding them up by start day counts each one once.
 proof fn started_total<Part: Key + Copy + Owned>(
   rows: [Row<Part>],
   sources: [Row<Part>],
-  lead_time: Int,
-  calendar: Calendar,
+  timing: Timing,
 ) {
   require is_earliest_first(rows)
   require every source in sources {
-    source.ordered.value().top == 0 or has_day(rows, calendar.last_open(source.day - lead_time))
+    source.ordered.value().top == 0 or has_day(rows, timing.start_for(source.day))
   }
 
   decreases sources.size
 
-  claim total(started_in(rows, sources, lead_time, calendar)).equals(total(ordered_in(sources)))
+  claim total(started_in(rows, sources, timing)).equals(total(ordered_in(sources)))
 
-  after = started_in(rows, sources, lead_time, calendar)
+  after = started_in(rows, sources, timing)
   if sources.last() is some(last) {
     others = sources[..sources.size - 1]
-    before = started_in(rows, others, lead_time, calendar)
+    before = started_in(rows, others, timing)
     more = last.ordered.value()
-    start = calendar.last_open(last.day - lead_time)
-    started_total(rows, others, lead_time, calendar)
+    start = timing.start_for(last.day)
+    started_total(rows, others, timing)
     prove every i, row in rows {
       after[i] == if more.top > 0 and row.day == start { before[i].plus(more) } else { before[i] }
     } by {
-      last_start(row.day, sources, lead_time, calendar)
+      last_row_adds_to_its_start(row.day, sources, timing)
     }
 
     if more.top > 0 and rows.find_where(row => row.day == start) is some(at) {

@@ -9,8 +9,7 @@ spec fn are_started<Part: Key + Copy + Owned>(
   request: Request<Part>,
 ) -> Bool {
   (every part: Part { started.has(part) == all_rows.has(part) }) and every part, starts in started {
-    all_rows.get(part) is some(rows)
-      and is_started_by(starts, rows, lead_time_of(request, part), request.calendar)
+    all_rows.get(part) is some(rows) and is_started_by(starts, rows, timing_of(request, part))
   }
 }
 
@@ -50,17 +49,9 @@ proof fn passed_down_by_day<Part: Key + Copy + Owned>(
   claim is_passed_down_by_day(rows, uses, all_rows, request)
 
   prove every parent, per_unit in uses {
-    is_fed_by(
-      rows,
-      parent,
-      per_unit,
-      all_rows[parent],
-      lead_time_of(request, parent),
-      request.calendar,
-    )
+    is_fed_by(rows, parent, per_unit, all_rows[parent], timing_of(request, parent))
   } by {
-    lead_time = lead_time_of(request, parent)
-    fed_by(rows, uses, started, parent, all_rows[parent], lead_time, request.calendar)
+    fed_by(rows, uses, started, parent, all_rows[parent], timing_of(request, parent))
   }
 }
 
@@ -70,20 +61,19 @@ proof fn fed_by<Part: Key + Copy + Owned>(
   started: Map<Part, ByDay>,
   parent: Part,
   sources: [Row<Part>],
-  lead_time: Int,
-  calendar: Calendar,
+  timing: Timing,
 ) {
   require has_contributions(rows, uses, started), uses.has(parent), started.has(parent)
-  require is_started_by(started[parent], sources, lead_time, calendar), is_earliest_first(rows)
+  require is_started_by(started[parent], sources, timing), is_earliest_first(rows)
 
-  claim is_fed_by(rows, parent, uses[parent], sources, lead_time, calendar)
+  claim is_fed_by(rows, parent, uses[parent], sources, timing)
 
   factor = uses[parent].value()
   prove every row in rows {
-    made = total(starting_on(row.day, sources, lead_time, calendar))
+    made = total(starting_on(row.day, sources, timing))
     value_or_zero(row.contributions.get(parent)).equals(made.times(factor))
   } by {
-    terms = starting_on(row.day, sources, lead_time, calendar)
+    terms = starting_on(row.day, sources, timing)
     prove is_total_of(started[parent].get(row.day), terms)
     if row.contributions.get(parent) is some(needed) {
       prove is_called_for(needed, parent, row.day, uses, started)
@@ -93,4 +83,43 @@ proof fn fed_by<Part: Key + Copy + Owned>(
       prove factor.top == 0 or not started[parent].has(row.day)
     }
   }
+}
+
+// Whether the orders are just those that the rows show, and only need a stable sort by start day.
+spec fn are_ready_to_sort<Part: Key + Copy + Owned>(
+  orders: [Order<Part>],
+  all_rows: Map<Part, List<Row<Part>>>,
+  request: Request<Part>,
+  parents: Parents<Part>,
+) -> Bool {
+  opaque
+
+  has_orders_of(orders, all_rows, request) and are_ties_broken(orders, parents)
+}
+
+spec fn are_ties_broken<Part: Key>(orders: [Order<Part>], parents: Parents<Part>) -> Bool {
+  every j in 0..orders.size {
+    every i in 0..j { is_tie_broken(orders[i], orders[j], parents) }
+  }
+}
+
+// The next part's orders go after those of all the parts before it.
+proof fn still_ready_to_sort<Part: Key + Copy + Owned>(
+  orders: [Order<Part>],
+  added: [Order<Part>],
+  before: Map<Part, List<Row<Part>>>,
+  after: Map<Part, List<Row<Part>>>,
+  part: Part,
+  request: Request<Part>,
+  parents: Parents<Part>,
+) {
+  require are_ready_to_sort(orders, before, request, parents)
+  require every earlier, _ in before { comes_before(parents, earlier, part) }
+  require after.has(part), are_orders_of(added, part, after[part], timing_of(request, part))
+  require is_sorted_by_due(added)
+  require every other: Part {
+    other == part or identical(after.get(other), before.get(other))
+  }
+
+  claim are_ready_to_sort(orders + added, after, request, parents)
 }
