@@ -89,11 +89,6 @@ fn set_left_overs<Part: Key + Copy + Owned>(edit rows: [Row<Part>], take amounts
   }
 
   for at, amount in take amounts {
-    invariant rows.size == (old rows).size and every i, row in rows {
-      before = (old rows)[i]
-      identical(row, Row { ..before, left_over: (old amounts)[..at].get(i) else before.left_over })
-    }
-
     // The proof rules this out, and quantities.stet says why it's here.
     edit row = rows.get(at) else panic("each amount is left over from a row")
     row.left_over = amount

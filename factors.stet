@@ -6,7 +6,7 @@ import big { Nat, power }
 import ./fraction { Fraction }
 import ./lowest_terms {
   by_weights, combination_cancels, combine, combines_through, gcd, gcd_is_combination,
-  is_combination, is_library_gcd_right, lowest_has_one, sum_has_combination, tens_run_out,
+  is_combination, is_library_gcd_right, sum_has_combination, tens_run_out,
 }
 
 // The library's gcd is quick enough for a number of fewer bits than this.
@@ -229,6 +229,8 @@ fn overlap_by_dividing_first(left: Nat, right: Nat) -> Overlap {
   }
 
   both = Overlap { shared, only_left, only_right }
+
+  // Both sides of the gcd are combinations of the two denominators, and so the gcd is one too.
   proof {
     given = over(left, right)
     by_weights(right.value(), given, 0, 1)
@@ -270,7 +272,6 @@ proof fn nothing_more_is_shared(both: Overlap, left: Int, right: Int) {
   claim both.is_of(left, right)
 
   combination_cancels(shared, given, both.only())
-  lowest_has_one(both.only())
 }
 
 pub fn gcd_of(a: Nat, b: Nat) -> Nat {

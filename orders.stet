@@ -4,8 +4,8 @@ part proofs/orders
 
 import ./calendar { Calendar }
 import ./days { ByDay, LeadTime }
-import ./exact_terms { is_product, value_or_zero }
-import ./fraction { Fraction, same_sign }
+import ./exact_terms { is_product }
+import ./fraction { Fraction }
 import ./quantity { Quantity }
 import ./request { Request }
 import ./rows { Row, is_earliest_first }
@@ -37,6 +37,7 @@ pub fn orders_of<Part: Key + Copy + Owned>(
   lead_time = request.lead_times.get(part) else 0
   var orders = List<Order<Part>>()
   for at, row in rows {
+    // On each day, the orders start just what the rows so far call for.
     invariant start_as_rows_do(orders, rows[..at], timing)
 
     spec before = orders

@@ -213,6 +213,7 @@ proof fn only_shared_cancels(a: Quantity, b: Quantity, both: Overlap) {
   }
 
   if is_library_gcd_right() {
+    // A difference is the sum with the negated term, which has nothing to cancel either.
     negated = Fraction { top: -b.value().top, bottom: b.value().bottom }
     lowest_has_one(a.value())
     lowest_has_one(b.value())

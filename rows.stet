@@ -54,12 +54,7 @@ pub fn Flows.rows(self) -> List<Row<Part>> {
   claim is_just_in_time(result, @stock.value(), @batch)
 
   var rows = @unmet_rows()
-  spec unmet = rows
   carry(edit rows, @stock, @batch)
-  prove every i, row in rows { has_totals(row, @requested, @deliveries) } by {
-    prove has_totals(unmet[i], @requested, @deliveries)
-  }
-
   prove every row in rows { is_busy(row) } by { busy_day_has_busy_row(self, row) }
   proof carrying_is_just_in_time(rows, @stock.value(), @batch)
   rows

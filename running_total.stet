@@ -214,7 +214,6 @@ fn RunningTotal.with_term(self, term: Quantity, is_negative: Bool) -> RunningTot
   bound = if is_shorter { @bound.mul(both.shared) } else { bottom }
   proof {
     sum = Fraction { top: top.value(), bottom: bottom.value() }
-    prove sum.top == @value().top * both.only().bottom + signed.top * both.only().top
     adds_over(both, @value(), @bound.value(), signed, sum)
     by_weights(sum.bottom, sum, 0, 1)
     if is_library_gcd_right() {

@@ -85,6 +85,7 @@ proof fn still_start_as_rows_do<Part: Key + Copy + Owned>(
 
   claim start_as_rows_do(after, rows, timing)
 
+  // The row and its order add the same quantity to the same day.
   prove every day: Int { quantities_on(day, after) == starting_on(day, rows, timing) } by {
     last_row_adds_to_its_start(day, rows, timing)
     if after.last() is some(order) { order_adds_to_its_start(day, before, order) }
@@ -102,10 +103,7 @@ proof fn still_has_totals<Part: Key>(
   claim has_totals_by_start(after, orders + [order])
 
   // The prover finds this by itself, but only after a long search.
-  prove if order.quantity.value().top > 0 { after[order.start].value().top > 0 } by {
-    earlier = value_or_zero(before.get(order.start))
-    same_sign(after[order.start].value(), earlier.plus(order.quantity.value()))
-  }
+  prove if order.quantity.value().top > 0 { after[order.start].value().top > 0 }
 
   prove every day: Int {
     is_total_of(after.get(day), quantities_on(day, orders + [order]))
