@@ -12,9 +12,9 @@ import ./fraction {
 import ./loops { is_loop, leads_on }
 import ./netting { Supply, does_no_harm, follows_rules, supply_for }
 import ./orders {
-  Order, Timing, are_orders_of, contributions_by_day, has_no_zeros, is_called_for, is_order_of,
-  is_sorted_by_due, is_started_by, last_row_adds_to_its_start, orders_of, started_as_rows_say,
-  started_by_day, starting_on, timing_of,
+  Order, Timing, contributions_by_day, has_no_zeros, is_called_for, is_order_of, is_started_by,
+  last_row_adds_to_its_start, orders_of, started_as_rows_say, started_by_day, starting_on,
+  timing_of,
 }
 import ./quantities { Loop, UnknownPart }
 import ./quantity { Quantity }

@@ -35,11 +35,9 @@ pub fn Bill.schedule(self, request: Request<Part>) -> Schedule<Part> fails Unkno
   check_request(self, request)
 
   var rows = Map<Part, List<Row<Part>>>(), started = Map<Part, ByDay>()
-  var orders = List<Order<Part>>()
   for at in 0..@parents.size {
     invariant rows.size == at and every i in 0..at { rows.key_at(i) == @parents.key_at(i) }
     invariant are_started(started, rows, request)
-    invariant are_ready_to_sort(orders, rows, request, @parents)
     invariant every part, each in rows { follows_request(each, request, part) }
     invariant every part, each in rows {
       is_passed_down_by_day(each, @parents[part], rows, request)
@@ -53,21 +51,16 @@ pub fn Bill.schedule(self, request: Request<Part>) -> Schedule<Part> fails Unkno
     own_rows = settle_by_day(part, uses, started, request)
     proof passed_down_by_day(own_rows, uses, started, rows, request)
 
+    // These orders aren't kept, but are made again once `started` has been freed. Each holds a copy
+    // of every quantity, so keeping both would take up to a quarter more memory.
     own_orders = orders_of(part, own_rows, request)
     started[part] = started_by_day(own_orders)
     proof started_as_rows_say(started[part], own_orders, part, own_rows, timing_of(request, part))
-    prove is_earliest_first(own_rows)
-
-    spec before = rows
     rows[part] = own_rows
-    proof still_ready_to_sort(orders, own_orders, before, rows, part, request, @parents)
-    orders.append(own_orders)
   }
 
-  prove has_orders_of(orders, rows, request) and are_ties_broken(orders, @parents)
-
-  // The sort is stable, so orders that start together stay by part, and then by due day.
-  orders.sort_by_int(order => order.start)
+  orders = all_orders_by_start(rows, request)
+  prove every part: Part { rows.position(part) == @parents.position(part) }
   Schedule { rows, orders }
 }
 
@@ -127,6 +120,50 @@ fn settle_by_day<Part: Key + Copy + Owned>(
   }
 
   rows
+}
+
+// Returns all of the orders, sorted by start day, then in the order of the Map, and then by due
+// day.
+fn all_orders_by_start<Part: Key + Copy + Owned>(
+  all_rows: Map<Part, List<Row<Part>>>,
+  request: Request<Part>,
+) -> List<Order<Part>> {
+  spec are_in_order = every _, rows in all_rows { is_earliest_first(rows) }
+
+  claim has_orders_of(result, all_rows, request)
+  claim if are_in_order { is_sorted_by_start(result, all_rows) }
+
+  var orders = List<Order<Part>>()
+  for at in 0..all_rows.size {
+    invariant every order in orders {
+      all_rows.position(order.part) is some(i) and i < at and any row in all_rows.value_at(i) {
+        is_order_of(order, row, timing_of(request, order.part))
+      }
+    }
+
+    invariant every i in 0..at {
+      every row in all_rows.value_at(i) {
+        row.ordered.value().top == 0 or any order in orders {
+          order.part == all_rows.key_at(i)
+            and is_order_of(order, row, timing_of(request, order.part))
+        }
+      }
+    }
+
+    invariant every j in 0..orders.size {
+      every i in 0..j {
+        if are_in_order { is_tie_broken(orders[i], orders[j], all_rows) }
+      }
+    }
+
+    // A request for a few products leaves most parts with no rows.
+    rows = all_rows.value_at(at)
+    if not rows.is_empty() { orders.append(orders_of(all_rows.key_at(at), rows, request)) }
+  }
+
+  // The sort is stable, so orders that start together stay as they are.
+  orders.sort_by_int(order => order.start)
+  orders
 }
 
 // Whether a part has the rows that its own demand and deliveries call for, and each day's gross

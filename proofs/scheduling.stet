@@ -84,42 +84,3 @@ proof fn fed_by<Part: Key + Copy + Owned>(
     }
   }
 }
-
-// Whether the orders are just those that the rows show, and only need a stable sort by start day.
-spec fn are_ready_to_sort<Part: Key + Copy + Owned>(
-  orders: [Order<Part>],
-  all_rows: Map<Part, List<Row<Part>>>,
-  request: Request<Part>,
-  parents: Parents<Part>,
-) -> Bool {
-  opaque
-
-  has_orders_of(orders, all_rows, request) and are_ties_broken(orders, parents)
-}
-
-spec fn are_ties_broken<Part: Key>(orders: [Order<Part>], parents: Parents<Part>) -> Bool {
-  every j in 0..orders.size {
-    every i in 0..j { is_tie_broken(orders[i], orders[j], parents) }
-  }
-}
-
-// The next part's orders go after those of all the parts before it.
-proof fn still_ready_to_sort<Part: Key + Copy + Owned>(
-  orders: [Order<Part>],
-  added: [Order<Part>],
-  before: Map<Part, List<Row<Part>>>,
-  after: Map<Part, List<Row<Part>>>,
-  part: Part,
-  request: Request<Part>,
-  parents: Parents<Part>,
-) {
-  require are_ready_to_sort(orders, before, request, parents)
-  require every earlier, _ in before { comes_before(parents, earlier, part) }
-  require after.has(part), are_orders_of(added, part, after[part], timing_of(request, part))
-  require is_sorted_by_due(added)
-  require every other: Part {
-    other == part or identical(after.get(other), before.get(other))
-  }
-
-  claim are_ready_to_sort(orders + added, after, request, parents)
-}
