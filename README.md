@@ -1,10 +1,12 @@
 # quantities
 
-A Stet package that multiplies and totals exact quantities through a graph of shared parts, such as recipes, assemblies or nested bundles. It nets off stock and rounds up to batch sizes before it passes demand down, and it never expands the graph into a tree. A plan says how much to get, and a schedule says when to order it.
+This Stet package works out how much of everything you need for things that are made of other things, such as recipes, assemblies or nested bundles. You give it a *bill*, which says what goes into what, and a *request*, which says what you want and what you have. A *plan* then says how much of each part to get, and a *schedule* says when to order it.
 
-## Using it
-Add it to your program with `stet add PATH/TO/THIS/FOLDER shop/quantities`, with any scope in place of `shop`.
+The arithmetic is exact. However many places use a part, its stock is counted once, and its demand is added up before it's rounded to batches.
 
+Add the package with `stet add PATH/TO/THIS/FOLDER shop/quantities`, with any scope in place of `shop`.
+
+## Planning
 ```stet
 import shop/quantities { Bill, Edge, Quantity, Request }
 
@@ -36,38 +38,29 @@ bolt: need 84, get 100
 one wheel has 2 bolts
 one bike has 9 bolts
 ```
-demo/main.stet plans a bakery's morning, with fractions and a refused loop.
 
-| Call | What it does |
-|-|-|
-| `Bill.new(edges, loose_parts = [])` | Makes a bill, which can be planned many times. A part is a Text, an Int or any other key. `loose_parts` adds parts that are in no edge. It fails with `Loop { parts }` if a part contains itself. |
-| `bill.has(part)` | Says whether a part is in the bill. |
-| `bill.parents[part]` | A Map of the parts that it goes straight into, with the quantity for one unit of each. |
-| `bill.where_used(part)` | The same at any depth, totaled over all routes, before stock or rounding. It fails with `UnknownPart`. |
-| `request.add_demand(part, quantity)`, `add_stock` | Adds to the demand for any part, or to its stock. |
-| `request.set_batch_size(part, size)` | Has a part planned in multiples of this size. Without one it isn't rounded, so give 1 for what can't be divided. A size of zero fails with `EmptyBatch`. |
-| `bill.plan(request)` | Returns a Map with a line for every part, parents first. It counts all demand whatever its day, and leaves out lead times, deliveries and closed days. It fails with `UnknownPart` if the request names a part that isn't in the bill, anywhere. |
+**The bill.** An edge says how much of the child goes into one unit of the parent, and edges for the same pair add up. A part can be a Text, an Int or any other key. `Bill.new(edges, loose_parts)` also takes parts that are in no edge. It fails with `Loop { parts }` if a part contains itself.
 
-Indexing a plan or `parents` by an unknown part panics, as with any Map, so use `get` for a name from outside.
+`bill.has(part)` says whether a part is in the bill, and `bill.parents[part]` gives the parts that it goes straight into. `bill.where_used(part)` gives everything that contains it at any depth, each before its own parents, with the total for one unit before any stock or rounding.
+
+**The request.** `add_demand` and `add_stock` add to what you want or have of any part. `set_batch_size` has a part planned in multiples of that size, and fails with `EmptyBatch` for zero. A part with no batch size isn't rounded, so give 1 for anything that can't be divided.
+
+**The plan.** `bill.plan(request)` returns a Map with a line for every part, in the bill's order, which puts parents first.
 
 | In a line | What it is |
 |-|-|
-| `requested` | What the request asked for directly |
+| `requested` | What you asked for directly |
 | `contributions` | A Map of what each parent needs, without the parents that need none |
 | `gross` | `requested` plus the contributions |
 | `supply.from_stock` | The stock that gets used |
 | `supply.net` | What stock doesn't cover |
-| `supply.planned` | `net` rounded up to whole batches: what to make or buy, and what's passed down |
+| `supply.planned` | `net` rounded up to whole batches, which is what you get and what's passed down |
 | `supply.left_over` | The unused stock, or the rest of the last batch |
 
-A `Quantity` is a fraction of any size that's zero or more, such as `Quantity(3)` or `Quantity(1, 3)`. `Quantity.read(text)` takes `12`, `0.25` or `1/3`, and returns none for anything else. It prints exactly, as a decimal if it has one and otherwise as a fraction, and `to_fixed(2, :half_up)` rounds it for display. It also has `==`, `compare`, `add`, `checked_sub`, `mul`, `checked_div`, `round_up`, `checked_round_up`, `is_zero`, `is_whole` and `to_int`. Units are up to you: keep to one for each part.
-
-Both ways of rounding up give the smallest multiple of a step that's at least the quantity. **`round_up(step)` needs a step above zero, and panics otherwise.** `checked_round_up(step)` returns none for a step of zero, so use it for one that you read from outside.
-
-A whole number or a decimal may have an exponent from -400 to 400, as in `5e-05`, `5.00E-05` or `2.5e+3`, and is then exactly that number times that power of ten. Any other exponent is refused, and so is one in a fraction. JSON may give a quantity as a string or as a number, with the same rules. What's printed or written to JSON never has an exponent.
+`plan`, `schedule` and `where_used` fail with `UnknownPart` if you name a part that isn't in the bill. Indexing a Map by such a part panics, so use `get` for a name from outside. demo/main.stet has a longer example.
 
 ## Scheduling
-The same bill and request can say what to order, and when. Days are whole numbers, and day 0 is today. Every day is open unless you [close it](#closed-days).
+A schedule takes the same bill and request, with dates. Days are whole numbers, and day 0 is today.
 
 ```stet
 import shop/quantities { Bill, Edge, Quantity, Request }
@@ -108,34 +101,19 @@ bolts on day 3: need 34, 36 left
 bolts on day 4: need 0, 50 left
 bolts on day 6: need 50, 0 left
 ```
-Stock can be used on any day, even before day 0. **A delivery can be used from the day that it arrives, and never earlier, even if that means another order.** Here the 14 bolts come one day too late for the wheels. A delivery isn't rounded, and passes no demand down, since its parts have been used already.
 
-A part's days are taken from the earliest. If what's there doesn't cover a day's gross demand, one order for the rest is due on that day, rounded up to whole batches, and what's left is carried forward. The order starts one lead time earlier, or earlier still if that day is closed, and that's when its parts are needed. One that starts before day 0 is marked late, and is neither put off nor dropped.
+`add_demand_on` adds demand that's due on a day, and plain `add_demand` means day 0. `add_delivery` adds what's already on its way. `set_lead_time` sets the days from starting an order to having it, in place of the default of 0 or any earlier setting.
 
-| Call | What it does |
-|-|-|
-| `request.add_demand_on(part, quantity, day)` | Adds to the demand that's due on a day. What `add_demand` adds is due on day 0. |
-| `request.add_delivery(part, quantity, day)` | Adds to what's already on its way, and arrives on that day. |
-| `request.set_lead_time(part, days)` | Sets the days from starting an order to having it, which is 0 unless given. |
-| `request.close_day(day)` | Has no order start on that day, for any part. |
-| `bill.schedule(request)` | Returns the `rows` and the `orders`. It fails with `UnknownPart` just when `plan` does. |
+A part's days are taken from the earliest. If what's there doesn't cover a day's demand, one order for the rest is due on that day, in whole batches, and what's left is carried forward. The order starts one lead time earlier, and that's when its own parts are needed. An order that starts before day 0 is marked late, and is neither put off nor dropped.
 
-A day that isn't from -10,000 to 10,000 fails with `DayOutOfRange`, or in `close_day` with `ClosedDayOutOfRange { day }`. A lead time that isn't from 0 to 10,000 fails with `LeadTimeOutOfRange`. All of those leave the request as it was. The days that a schedule works out may go beyond those limits.
+Stock can be used on any day, even before day 0. **A delivery can't be used before it arrives, even if that means another order.** Here the 14 bolts come one day too late for the wheels. A delivery isn't rounded, and passes no demand down.
 
-`schedule.orders` is sorted by start day, then by the bill's order, and then by due day. An order has its `part`, `quantity`, `start`, `due` and `is_late`, and is never for zero. `schedule.rows` is a Map with a list for every part, in the bill's order. The list has a row for each day on which the gross demand or the deliveries are above zero, earliest first, so it may be empty.
+`schedule.orders` is sorted by start day, then by the bill's order, and then by due day. No order is for zero. `schedule.rows` has a list for every part, in the bill's order, with a row for each day that has some demand or a delivery, earliest first. A row has its `day`, and that day's `requested`, `contributions` and `gross`, as in a plan. It also has what's `delivered` on that day, what's `ordered` to be due on it, and what's `left_over` at its end.
 
-| In a row | What it is |
-|-|-|
-| `day` | The day that it's for |
-| `requested` | What the request asked for on that day |
-| `contributions` | A Map of what each parent needs for all of its orders that start on that day, listed as in a plan |
-| `gross` | `requested` plus the contributions |
-| `delivered` | The deliveries that arrive on that day |
-| `ordered` | What's ordered to be due on that day |
-| `left_over` | What's left at the end of the day |
+A plan counts all demand whatever its day, and leaves out lead times, deliveries and closed days.
 
 ### Closed days
-`request.close_day(day)` closes a day for all parts. Close days in any order, and closing one twice is the same as closing it once. Every other day is open, including those beyond -10,000 and 10,000. `request.calendar.closed` lists the closed days, earliest first.
+Every day is open until `request.close_day(day)` closes it for all parts. Closing it again changes nothing, and `request.calendar.closed` lists the closed days, earliest first.
 
 ```stet
 import shop/quantities { Bill, Edge, Quantity, Request }
@@ -159,37 +137,44 @@ loaf: start 60 on day 4 for day 5
 loaf: start 30 on day 4 for day 6
 flour: start 30 on day 4 for day 4
 ```
-An order that would start on a closed day starts on the nearest open day before it, even if its lead time is 0. Its due day doesn't move. Its parts are needed on the day that it really starts, and it's late if that's before day 0. Several of a part's orders may then start together, as the loaves do here. They stay separate, and what they need of a child adds up.
 
-A lead time still counts every day, open or closed. Demand and orders may be due on a closed day, and a delivery may arrive on one. A plan takes no notice of closed days.
+An order that would start on a closed day starts on the nearest open day before it, even if its lead time is 0. Its parts are needed then, and its due day doesn't move. Orders that come to start together stay separate, as the loaves do here, but make one contribution to each child.
 
-## Size and speed
-A plan does one multiplication and one addition for each edge. With 100,000 parts, 950,000 edges and fractional quantities (test/large.stet), making the bill took 0.5 s and planning it 1.3 s, in 530 MB. Exact numbers can get long, and then each edge takes time and memory in proportion to their length. A part whose 50,000 parents all have different denominators takes 0.7 s. A chain of 3,000 levels of 1.03 reaches 6,000 digits and takes 0.03 s, and one of 20,000 levels takes 0.8 s and over 1 GB. It's slower [where long totals meet](#where-long-totals-meet). An exponent adds at most 400 digits, but `Quantity.read` sets no limit on the digits that are written, and nor does reading JSON, so limit the length of any text from strangers: a fraction of a million digits takes about 3 s. A bill holds up to 2^30 parts and 2^30 edges, and panics beyond that.
+A lead time counts every day, open or closed. Demand and orders may be due on a closed day, and a delivery may arrive on one.
 
-A schedule does one multiplication for each contribution that it lists, and sorts each part's days and then the orders. Empty days cost nothing. Scheduling that large bill, with one row for each part, took 1.7 s. A chain of 100 parts with demand on all 20,001 days has two million rows and as many orders, and took 3 s and 1.4 GB. An order's open day is found by binary search, however long the closure. Closing all 20,001 days, latest first, took 0.04 s.
+## Quantities
+A `Quantity` is a fraction of any size that's zero or more, such as `Quantity(3)` or `Quantity(1, 3)`. It has no unit, so keep to one for each part. For numbers that don't fit in an Int, `Quantity.from_big(numerator, denominator)` takes two `Nat`s from the `big` library, and returns none if the denominator is zero. The fields `numerator` and `denominator` give a quantity back as `Nat`s, in lowest terms.
 
-### Where long totals meet
-**A bill can be slow even though every quantity in it is short.** A part's total has in its denominator those of all the edges above it, so a few levels of yields such as 10000/9371 make totals of thousands of digits. Plain decimals take hundreds or thousands of levels to get that long. Where two long totals meet, that step's time can grow with the square of their length. They meet:
-- at a part that has several parents with long totals: once in a plan, and in each of its rows in a schedule. `where_used` meets the same going up.
-- in what such a part carries from day to day: stock, a delivery or the rest of a batch, or orders that a closed day moves together.
+A quantity has `==`, `compare`, `add`, `checked_sub`, `mul`, `checked_div`, `is_zero`, `is_whole` and `to_int`. `round_up(step)` gives the smallest multiple of the step that's at least the quantity, and **panics if the step is zero.** `checked_round_up(step)` returns none instead, so use it for a step from outside.
 
-So **expect it with many different yields, over five or more levels of shared parts,** and above all in a schedule of many days. Nothing is rounded or refused to save time.
+`Quantity.read(text)` takes a whole number, a decimal or a fraction, such as `12`, `0.25` or `1/3`. The first two may have an exponent, as in `5e-05` or `2.5E+3`. It returns none for anything else, such as a leading sign. JSON may give a quantity as a string or as a number, by the same rules.
 
-| Bill | Call | Exact | Edges rounded up to four decimals |
+A quantity prints exactly, as a decimal if it has one and otherwise as a fraction, and never with an exponent. JSON is written with that same text. `to_fixed(2, :half_up)` rounds a quantity for display.
+
+## Limits
+- A day that you give must be from -10,000 to 10,000, or the call fails with `DayOutOfRange` or `ClosedDayOutOfRange`. A schedule's own days may go beyond that, and those are all open.
+- A lead time must be from 0 to 10,000, or the call fails with `LeadTimeOutOfRange`. A call that fails leaves the request as it was.
+- An exponent must be from -400 to 400.
+- A bill holds up to 2^30 parts and 2^30 edges, and panics beyond that.
+- **Limit the length of any text or JSON from strangers.** The package sets no limit on a quantity's digits, and a fraction of a million digits takes about 3 s to read.
+
+## Speed
+The work follows the number of edges and rows, and not the number of paths or of empty days. A bill of 100,000 parts and 950,000 edges takes about 0.5 s to make, 1.3 s to plan and 1.7 s to schedule. A schedule of two million rows takes about 3 s and 1.4 GB. These times are from one core of a shared server.
+
+Exact numbers can get long, and then each edge takes time and memory in proportion to their length. Planning a chain of 20,000 levels of 1.03 takes 0.8 s and over 1 GB.
+
+### Bills of yields
+**Many different yields, over five or more levels of shared parts, make a bill slow.** A few levels of edges such as 10000/9371 give totals of thousands of digits, where plain decimals would take hundreds of levels. Where two long totals meet, that step's time can grow with the square of their length. They meet at a part with several parents, and in what a part carries from day to day, which includes orders that a closed day moves together.
+
+| Bill | Call | Exact | Rounded to four decimals |
 |-|-|-|-|
-| 6,000 yields: 7 levels of 200 parts, with 5 children each | `plan` | 0.15 s | |
-| The same, with demand on each of 365 days (511,000 orders) | `schedule` | 20 s, in 3.2 GB | 2.1 s, in 0.6 GB |
+| 6,000 yields in 7 levels | `plan` | 0.15 s | |
+| The same, with demand on 365 days | `schedule` | 20 s, in 3.2 GB | 2.1 s, in 0.6 GB |
 | The same, with batches for the last level | `schedule` | 26 s, in 3 GB | 2.2 s, in 0.6 GB |
-| 110,000 yields: 12 levels of 1,000 parts, with 10 children each | `plan` | 7 s | 0.15 s |
+| 110,000 yields in 12 levels | `plan` | 7 s | 0.15 s |
 | The same, for a part of the last level | `where_used` | 14 s | |
-| 8,000 levels of two parts, each using both of the next at decimals such as 1.03 | `plan` | 1.1 s | |
-| 3,000 levels of 1.03 and then 1,000 children, with demand on each of 50 days | `schedule` | 2.1 s, in 2.8 GB | |
-| The same, with ample stock of the children | `schedule` | 3.2 s | |
-| The same, with batches for them instead | `schedule` | 3.6 s | |
 
-Those times are from one core of a shared server. Days that are alike share much of their work, so a row can take longer if different parts are asked for on each day.
-
-To avoid the limit for yields, round each edge up before you make the bill:
+The package never rounds to save time, but you can round each edge up before you make the bill.
 
 ```stet
 import shop/quantities { Bill, Edge, Quantity, Request }
@@ -215,59 +200,41 @@ fn main() {
 1294.580 apples, or exactly 100000000000/77245153
 1294.727 apples, or exactly 1294.72704
 ```
-That costs a little extra demand. An edge of 1 or more grows by less than 0.01%, and that builds up from level to level. On the first day of the 6,000 yields above, without batches, four decimals raise no part's gross demand by more than 0.031%. An edge far below 1 needs a smaller step, and where there's stock or a batch size, even a little more demand can call for another order or a whole batch.
+
+That costs a little extra demand. An edge of 1 or more grows by less than 0.01%, which builds up from level to level. On the first day of the 6,000 yields above, without batches, no part's gross demand rises by more than 0.031%. An edge far below 1 needs a smaller step. Where there's stock or a batch size, even a little more demand can call for another order or a whole batch.
 
 ## What's proved
-These rules are proved for parts that are Ints. Other kinds of part, such as Texts, run the same code, but are only tested. The proofs say what a call returns or refuses, and don't rule out a panic.
+**Nothing is lost or counted twice.** A bill has just the parts and quantities that you gave, and a request has just what you added to it. A part's gross demand is exactly what you asked for plus what its parents need, in a plan and on each day of a schedule. Stock and deliveries are each used once, and what's shown as left over is exactly what remains. `where_used` lists just the things that contain a part, with the amounts that expanding them into trees would give.
 
-**Bills and loops**
-- A bill has just the parts that you named, in an edge or as loose parts, and lists each after its parents. What a parent needs of a child is exactly the total of the edges that you gave for that pair.
-- Edges that have a loop are always refused.
-- A refusal shows a loop that's really in the edges, with no part in it twice, so edges with no loop are never refused. This is checked on every refusal: if the graph library ever reported a false loop, the call would panic.
+**You're never left short, and never told to get a batch that you could do without.** In a schedule that holds on every day, so no batch could have waited. That counts each order as arriving when it's due, even if it's marked late.
 
-**Plans**
-- A plan has one line for each part, in the bill's order. It's refused just when the request names an unknown part, and the refusal names such a part.
-- A part's gross demand is exactly its direct request plus its contributions. Each contribution is what's finally planned for that parent times the quantity for one unit, and no parent that needs any is missing.
-- Stock is taken off the whole gross demand, once. If the part has a batch size, the rest is rounded up to whole batches, once.
-- Stock plus what's planned always covers the demand. No more stock is used than there is, and no batch is planned that could be done without.
+**The orders are right.** They're just those that the rows show, sorted as described above. Each starts on the last open day that leaves it its whole lead time. Without deliveries, a part's orders add up to exactly what the plan says to get.
 
-**Requests**
-- Adding demand, stock or a delivery adds exactly that much to that part, and to that day if it has one, and changes nothing else. A part's demand on all days adds up to the demand that a plan uses.
-- A day or a lead time is refused just when it's beyond the limits, and then the request is as it was. A new lead time replaces the earlier one.
-- A new request has no closed days. Closing a day closes just that day, and changes nothing else. If that's refused, the refusal names the day.
+**Only bad input is refused.** A loop, an unknown part, a batch size of zero, and a day or a lead time beyond the limits are always refused, and a bill or a request is refused for nothing else.
 
-**Schedules**
-- A schedule lists every part, in the bill's order. It's refused just when the request names an unknown part, and the refusal names such a part.
-- A part has one row for each day on which its gross demand or its deliveries are above zero, earliest first, and no others. A row shows exactly what was requested and delivered for its day.
-- Each day's gross demand is exactly that day's request plus its contributions. Each contribution is the total of a parent's orders that start on that day times the quantity for one unit, and none is missing.
-- What's left at the end of a day is the stock, plus all that's been delivered and ordered to be due by then, less the gross demand so far. It's never below zero, but that counts every order as arriving when it's due, even one that's marked late.
-- An order is whole batches, and leaves less than a batch at the end of the day that it's due, or nothing if the part has no batch size. So no batch could have waited a day or been done without.
-- `orders` has each order that the rows show, once, and no others. None is for zero. They're sorted by start day, then by the bill's order, and then by due day.
-- No order starts on a closed day. Each starts on the last open day that leaves it its whole lead time, which with no closed days is one lead time before it's due. It's late just when it starts before day 0.
-- If the request has no deliveries, a part's orders add up to exactly what the plan says to get.
+**Quantities are exact.** That covers their arithmetic, comparing and rounding up, and both which texts are read and what they're read as. Every quantity is in lowest terms, so `==` holds just for equal amounts.
 
-**Where a part is used**
-- `where_used` lists everything that contains the part at any depth, and nothing else, with each before its own parents. Each quantity is exactly what expanding that container into a tree would give.
-- It always ends, and it's refused just when the part is unknown.
-
-**Quantities**
-- Adding, subtracting, multiplying, dividing, comparing and rounding up are exact, and so is any number that `to_int` returns. One step is checked on every call: when a fraction is reduced, the common factor has to divide it evenly, or the call panics.
-- `checked_round_up` returns none just when the step is zero.
-- `Quantity.read` returns exactly the amount that's written, which with an exponent is the number times that power of ten. It takes digits with at most one point, alone or with an exponent from -400 to 400, and a fraction of whole numbers whose denominator isn't zero. It refuses everything else.
-- Every quantity is in lowest terms. So `==` holds just for equal amounts, `is_whole` is true just for whole ones, and `to_int` returns every whole amount that fits. All of that assumes that the `big` library finds the greatest common factor (gcd), which is only tested.
+### What the proofs assume
+- They're for parts that are Ints. Other kinds of part run the same code, but are only tested.
+- They say what a call returns or refuses, and don't rule out a panic.
+- Lowest terms assume that the `big` library finds the greatest common factor, which is only tested. So do `==`, `is_whole`, and that `to_int` returns every whole amount that fits.
+- Two things are checked on every call, which would panic if a library were wrong. A common factor has to divide its fraction evenly, and a loop that's shown has to be really in the edges.
 
 ## What's only tested
-- That `Bill.new` doesn't panic, which it would if the graph library reported a false loop.
-- That `checked_round_up` never panics.
-- That parts are listed by their first mention, apart from parents being moved ahead.
-- That the library's gcd is the greatest common factor, on numbers of up to thousands of bits.
-- Printing quantities, that what's printed reads back, `to_fixed` and JSON.
-- That a short text can't make reading slow or make it panic, and that a bad exponent of any length is refused quickly (test/quick_reading.stet).
-- The order of a part's direct parents, and of their contributions in a plan or a row.
-- The part and the number that `DayOutOfRange` and `LeadTimeOutOfRange` name.
-- That the work follows the edges: a bill may be 100,000 levels deep, have a part with 50,000 parents in as many different fractions, or have 2^200 paths.
-- That a schedule's work follows the edges and the rows, and not the paths, the empty days or the length of a closure (tests/shapes.tests and test/quick_scheduling.stet).
-- That combining a long quantity with a short one takes time in proportion to its length (test/long_with_short.stet).
-- How long it takes where long totals meet, and what rounding yields costs (test/shared_part_totals.stet, test/carried_totals.stet and test/gcds_per_row.stet).
+The tests compare plans, schedules, loops and `where_used` with slow models, on random bills. Only tests show that `Bill.new` and `checked_round_up` don't panic, and that no short text makes reading panic. The same goes for printing, `to_fixed` and JSON, and for the part and the number that `DayOutOfRange` and `LeadTimeOutOfRange` name.
 
-tests/model.tests compares plans, loops and `where_used` on five parts with a slow model that follows every path. tests/schedule_model.tests compares schedules with one that visits every day, with and without closed days. tests/random_bills.tests checks the order, loops and `where_used` on up to 40 parts, and carries out their schedules' orders. tests/long_numbers.tests builds long fractions whose lowest terms are known without a gcd. tests/exponents.tests compares each exponent with the same number written out in full. test/importer.sh releases a program that imports the package with five kinds of part, and checks that it needn't prove any of the package's claims. test/readme.sh runs the four programs above.
+It's proved that a bill lists parents first, but the rest of its order is only tested, as is the order of a part's parents and contributions. Speed is only tested too, as is what rounding yields costs. That includes that a short text, or a bad exponent of any length, can't make reading slow.
+
+## The files
+| To find | Open |
+|-|-|
+| What importers see | quantities.stet and failures.stet |
+| Bills and requests | bill.stet, edges.stet, loops.stet, request.stet, days.stet, calendar.stet and tally.stet |
+| Plans and `where_used` | planning.stet, netting.stet and where_used.stet |
+| Schedules | scheduling.stet, and then rows.stet, carrying.stet and orders.stet |
+| Quantities | quantity.stet and quantity_text.stet |
+| What keeps long numbers quick | sums.stet, which introduces running_total.stet, common_denominator.stet and factors.stet |
+| The terms that claims use, and the lemmas | fraction.stet, exact_terms.stet, lowest_terms.stet, notation.stet and proofs/ |
+| The rules that must always hold, and some finer ones | NOTES.md |
+
+Each file's tests are beside it, and tests/ has the slow models and other tests of the public names. The scripts in test/ time large loads, release a program that imports the package, and run the examples above. Their helpers are in test/support. To check everything, run `stet prove --thorough` and then `stet test --thorough --scripts`.
