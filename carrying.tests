@@ -2,7 +2,7 @@ import big { Nat }
 import random
 import ./helpers { made_of, random_factors }
 import ./netting { supply_for }
-import ./test/support/amounts { over, rest_of }
+import ./test/support/fractions { over, rest_of }
 
 fn unmet_row(day: Int, gross: Quantity, delivered: Quantity) -> Row<Int> {
   zero = Quantity(0)

@@ -1,4 +1,4 @@
-import ./test/support/amounts { over }
+import ./test/support/fractions { over }
 
 fn over_powers_of(primes: [u64]) -> Quantity {
   var bottom = Nat.from_u64(1)

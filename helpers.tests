@@ -5,7 +5,11 @@ import ./edges { Edge }
 import ./quantity { Quantity }
 import ./request { Request }
 import ./rows { Row }
-import ./test/support/amounts { amount, over, rest_of }
+import ./test/support/fractions { over, rest_of }
+
+pub fn amount(text: Str) -> Quantity {
+  Quantity.read(text) else panic("a test's quantity is valid")
+}
 
 // Reads edges such as "bike 2 wheel, wheel 36 spoke".
 pub fn edges_of(text: Str) -> List<Edge<Text>> {

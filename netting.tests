@@ -1,4 +1,4 @@
-import ./test/support/amounts { amount }
+import ./helpers { amount }
 
 // Gives the stock that's used, the net demand, what's planned and what's left over.
 fn figures(gross: Str, on_hand: Str, batch: Str? = none) -> Text {

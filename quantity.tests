@@ -1,5 +1,5 @@
 import json
-import ./test/support/amounts { amount }
+import ./helpers { amount }
 
 type Top = Int where 0 <= it <= 1_000
 type Bottom = Int where 1 <= it <= 1_000

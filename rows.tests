@@ -1,5 +1,4 @@
-import ./helpers { figures, listing }
-import ./test/support/amounts { amount }
+import ./helpers { amount, figures, listing }
 
 // Reads entries such as "30 on 2, 1/3 on -1".
 fn by_day(text: Str) -> ByDay {

@@ -1,6 +1,6 @@
 import random
 import ./helpers { made_of, random_factors }
-import ./test/support/amounts { over }
+import ./test/support/fractions { over }
 
 test "a running total comes to what plain addition does" (seed: Int) {
   var rng = random.new(seed), plain = Quantity(0), running = RunningTotal(Quantity(0))

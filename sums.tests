@@ -1,7 +1,7 @@
 import big { Nat }
 import random
 import ./helpers { made_of, random_factors }
-import ./test/support/amounts { over, rest_of }
+import ./test/support/fractions { over, rest_of }
 
 test "long and short terms come to what adding them in turn does" (seed: Int) {
   var rng = random.new(seed)

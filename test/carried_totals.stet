@@ -1,7 +1,8 @@
 // Times bills whose edges are short, but which carry long totals from day to day.
 
+import big { Nat }
 import quantities { Bill, Edge, Quantity, Request }
-import ./support/amounts { amount }
+import ./support/fractions { over }
 import ./support/timed_bills { check, time_year_of_yields }
 import ./support/timing { exit_code, is_ever_within_limit, timed }
 
@@ -9,12 +10,13 @@ type Children = plain | stocked | batched
 
 fn time_deep_chain(children: Children) -> Duration {
   var edges =
-    List.filled_by(3_000, i => Edge<Int> { parent: i, child: i + 1, quantity: amount("1.03") })
+    List.filled_by(3_000, i => Edge<Int> { parent: i, child: i + 1, quantity: Quantity(103, 100) })
   var request = Request<Int>()
   for day in 0..50 { request.add_demand_on(0, Quantity(1), day) }
+  ample = over(Nat.from_u64(10).pow(50), Nat.from_u64(1))
   for child in 3_001..=4_000 {
     edges.push(Edge { parent: 3_000, child, quantity: Quantity(3) })
-    if children is :stocked { request.add_stock(child, amount("1e50")) }
+    if children is :stocked { request.add_stock(child, ample) }
     if children is :batched { request.set_batch_size(child, Quantity(5)) }
   }
 

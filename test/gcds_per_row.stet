@@ -4,7 +4,7 @@
 import big { Nat }
 import quantities { Bill, Edge, Quantity, Request }
 import random
-import ./support/amounts { over }
+import ./support/fractions { over }
 import ./support/timing { average_time, exit_code, is_within_limit }
 
 const days = 40

@@ -3,7 +3,7 @@
 
 import big { Nat }
 import quantities { Bill, Edge, Quantity, Request }
-import ./support/amounts { over }
+import ./support/fractions { over }
 import ./support/timing { best_time, exit_code, is_within_limit }
 
 // The longest of these takes about 50 passes over the digits, and one gcd of two long numbers takes

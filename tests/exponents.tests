@@ -2,7 +2,7 @@
 
 import json
 import quantities { Bill, Edge, Quantity, Request }
-import ../test/support/amounts { amount }
+import ../helpers { amount }
 
 fn reprinted(text: Str) -> Text { "{amount(text)}" }
 

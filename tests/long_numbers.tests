@@ -5,7 +5,7 @@ import big { Nat }
 import json
 import quantities { Bill, Edge, Quantity, Request }
 import random
-import ../test/support/amounts { over, rest_of }
+import ../test/support/fractions { over, rest_of }
 import ../test/support/yields { yields }
 
 data Pair { top: Nat, bottom: Nat }

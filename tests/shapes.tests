@@ -3,7 +3,7 @@
 import big { Nat }
 import quantities { Bill, Edge, Loop, Quantity, Request }
 import random
-import ../test/support/amounts { over }
+import ../test/support/fractions { over }
 
 fn link(parent: Int, child: Int) -> Edge<Int> { Edge { parent, child, quantity: Quantity(1) } }
 

@@ -1,12 +1,8 @@
-// Makes quantities for the tests and the scripts. It isn't in helpers.tests, since a script can't
-// import that.
+// Makes long fractions for the tests and the scripts. These aren't in helpers.tests, since a script
+// can't import that.
 
 import big { Nat }
 import quantities { Quantity }
-
-pub fn amount(text: Str) -> Quantity {
-  Quantity.read(text) else panic("a test's quantity is valid")
-}
 
 pub fn over(top: Nat, bottom: Nat) -> Quantity {
   Quantity.from_big(top, bottom) else panic("a test's denominator isn't zero")
